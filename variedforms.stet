@@ -3,6 +3,7 @@
 pub module
 
 import ./core/banks
+import ./core/blueprints
 import ./core/forms
 import ./core/keys
 
@@ -10,6 +11,10 @@ pub type Item = banks.Item
 pub type Pin = banks.Pin
 pub type Bank = banks.Bank
 pub type BankError = banks.BankError
+
+pub type Blueprint = blueprints.Blueprint
+pub type Section = blueprints.Section
+pub type Quota = blueprints.Quota
 
 pub type Form = forms.Form
 pub type Question = forms.Question

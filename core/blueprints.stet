@@ -1,0 +1,16 @@
+// The blueprint: what every form has to cover, and how alike the forms may be.
+
+// Each form has exactly `count` items of this topic.
+pub data Quota { topic: Text, count: Size }
+
+// A pinned section keeps its position among the sections, and the others are shuffled around it.
+pub data Section { name: Text, quotas: List<Quota>, is_pinned: Bool = false }
+
+// A limit of none is no limit.
+pub data Blueprint {
+  sections: List<Section>,
+  // The most forms that may have any one item, unless that item has a limit of its own.
+  max_uses: Size? = none,
+  // The most items that any two forms may have in common.
+  max_shared: Size? = none,
+}
