@@ -14,3 +14,19 @@ pub data Blueprint {
   // The most items that any two forms may have in common.
   max_shared: Size? = none,
 }
+
+pub type BlueprintError =
+  | duplicate_section(Text)
+  | duplicate_topic(Text)
+  // The bundle with these ids has topics in two sections, so it couldn't be kept in one piece.
+  | bundle_spans_sections(List<Text>)
+
+BlueprintError is Shown {
+  fn text(self) -> Text {
+    match self {
+      :duplicate_section(name) => "two sections are named {name}"
+      :duplicate_topic(topic) => "topic {topic} is counted twice"
+      :bundle_spans_sections(ids) => "the bundle of {ids.join(", ")} has topics in two sections"
+    }
+  }
+}

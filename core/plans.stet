@@ -1,0 +1,130 @@
+// A bank and a blueprint, restated in the numbers that the search works with.
+
+import ./banks { Bank }
+import ./blame { Rule }
+import ./blueprints { Blueprint, BlueprintError }
+
+// Topics, units and rules refer to each other by their positions in these lists.
+pub data Plan { topics: List<Topic>, units: List<Unit>, rules: List<Rule>, max_shared: Size? }
+
+// The positions of the two rules that every plan has.
+pub const max_uses_rule = 0
+pub const max_shared_rule = 1
+
+// `pool` lists the units that have an item of this topic.
+pub data Topic { count: Size, section: Size, rule: Size, pool: List<Size> = [] }
+
+// What the search takes or leaves as a whole: a bundle, or an item that isn't in one.
+pub data Unit {
+  items: List<Size>,
+  section: Size,
+  // How many of its items each topic has.
+  amounts: List<Amount>,
+  // The rule to blame when it's more than a form still needs.
+  fit_rule: Size,
+  // The never_together rules that name one of its items.
+  groups: List<Size>,
+  // The tightest limit on any of its items.
+  limit: Limit?,
+}
+
+pub data Amount { topic: Size, count: Size }
+pub data Limit { max_uses: Size, rule: Size }
+
+// The topic that stands for all those that the blueprint leaves out. Its count is 0.
+const unasked = 0
+
+pub fn Plan.new(bank: Bank, blueprint: Blueprint) -> Plan fails BlueprintError {
+  var plan = Plan {
+    topics: [Topic { count: 0, section: 0, rule: max_uses_rule }],
+    units: [],
+    rules: [:max_uses, :max_shared],
+    max_shared: blueprint.max_shared,
+  }
+
+  topic_numbers = plan.add_topics(blueprint)
+  var facts = List<ItemFacts>()
+  for item in bank.items {
+    limit: Limit? = if item.max_uses is some(max_uses) {
+      Limit { max_uses, rule: plan.add_rule(:item_max_uses(item.id)) }
+    } else {
+      blueprint.max_uses.map(max_uses => Limit { max_uses, rule: max_uses_rule })
+    }
+
+    facts.push(ItemFacts { topic: topic_numbers.get(item.topic) else unasked, limit })
+  }
+
+  for group in bank.never_together {
+    rule = plan.add_rule(:never_together(ids_of(bank, group)))
+    for item in group { facts[item].groups.push(rule) }
+  }
+
+  for bundle in bank.bundles {
+    plan.add_unit(bank, facts, bundle, plan.add_rule(:bundle(ids_of(bank, bundle))))
+    for item in bundle { facts[item].is_bundled = true }
+  }
+
+  for item, fact in facts {
+    if not fact.is_bundled {
+      plan.add_unit(bank, facts, [item], plan.topics[fact.topic].rule)
+    }
+  }
+
+  plan
+}
+
+type ItemFacts { topic: Size, limit: Limit?, groups: List<Size> = [], is_bundled: Bool = false }
+
+fn Plan.add_rule(edit self, take rule: Rule) -> Size {
+  @rules.push(rule)
+  @rules.size - 1
+}
+
+// Returns each topic's position, by its name.
+fn Plan.add_topics(edit self, blueprint: Blueprint) -> Map<Text, Size> fails BlueprintError {
+  var numbers = Map<Text, Size>(), names = Set<Text>()
+  for number, section in blueprint.sections {
+    if names.has(section.name) { fail :duplicate_section(section.name) }
+    names.add(section.name)
+    for quota in section.quotas {
+      if numbers.has(quota.topic) { fail :duplicate_topic(quota.topic) }
+      numbers[quota.topic] = @topics.size
+      rule = @add_rule(:quota(quota.topic))
+      @topics.push(Topic { count: quota.count, section: number, rule })
+    }
+  }
+
+  numbers
+}
+
+// Adds nothing if the blueprint asks for none of the items' topics.
+fn Plan.add_unit(edit self, bank: Bank, facts: [ItemFacts], items: [Size], fit_rule: Size)
+    fails BlueprintError {
+  var amounts = List<Amount>()
+  for item in items {
+    topic = facts[item].topic
+    if edit amounts.first_where(amount => amount.topic == topic) is some(found) {
+      found.count += 1
+    } else {
+      amounts.push(Amount { topic, count: 1 })
+    }
+  }
+
+  asked = amounts.map(amount => amount.topic).filter(topic => @topics[topic].count > 0)
+  section = @topics[asked.first() else return].section
+  if asked.any(topic => @topics[topic].section != section) {
+    fail :bundle_spans_sections(ids_of(bank, items))
+  }
+
+  for topic in asked { @topics[topic].pool.push(@units.size) }
+  groups = items.flat_map(item => facts[item].groups)
+  limit = items.filter_map(item => facts[item].limit).min_by(each => each.max_uses)
+  @units.push(Unit { items, section, amounts, fit_rule, groups, limit })
+}
+
+// How many of the unit's items the topic has.
+pub fn Unit.amount_of(self, topic: Size) -> Size {
+  @amounts.first_where(amount => amount.topic == topic)?.count else 0
+}
+
+fn ids_of(bank: Bank, items: [Size]) -> List<Text> { items.map(item => bank.items[item].id) }
