@@ -1,0 +1,38 @@
+import random
+import ./banks { Item }
+import ./blueprints { Quota, Section }
+
+// Returns every order that comes up when the whole bank is arranged many times.
+fn orders(bank: Bank, sections: [Section]) -> Set<Text> {
+  blueprint = Blueprint { sections }
+  plan = Plan.new(bank, blueprint)
+  var rng = random.new(1), seen = Set<Text>()
+  for _ in 0..200 {
+    units = List<Size>.filled_by(plan.units.size, unit => unit).reversed()
+    slots = arrange(bank, blueprint, plan, units, edit rng)
+    seen.add(slots.map(slot => "{slot.section}{bank.items[slot.item].id}").join(" "))
+  }
+
+  seen
+}
+
+fn section(name: Str, count: Size, is_pinned: Bool = false) -> Section {
+  Section { name, quotas: [Quota { topic: name, count }], is_pinned }
+}
+
+test "sections are shuffled around a pinned one, and each stays in one piece" {
+  topics = ["A", "B", "C", "C"]
+  bank = Bank.new(List.filled_by(4, at => Item { id: "{at}", topic: topics[at] }))
+  expect orders(bank, [section("A", 1), section("B", 1, is_pinned: true), section("C", 2)])
+    == Set<Text>.of(["A0 B1 C2 C3", "A0 B1 C3 C2", "C2 C3 B1 A0", "C3 C2 B1 A0"])
+}
+
+test "items are shuffled between the pinned ones, and a bundle moves as a whole" {
+  var items = List.filled_by(7, at => Item { id: "{at}", topic: "A" })
+  items[0].pin = :last
+  items[4].pin = :first
+  items[6].pin = :first
+  bank = Bank.new(items, [["3", "1"], ["5", "6"]])
+  expect orders(bank, [section("A", 7)])
+    == Set<Text>.of(["A4 A5 A6 A2 A3 A1 A0", "A4 A5 A6 A3 A1 A2 A0"])
+}
