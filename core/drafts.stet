@@ -1,0 +1,131 @@
+// The forms that a search has made so far, and what they allow it to add.
+
+import ./plans { Plan, max_shared_rule }
+
+// A unit that was put on a form, or that was tried there and is now ruled out.
+type Decision { unit: Size, is_taken: Bool }
+
+// There are some finished forms, and one open form that's being filled.
+pub type Draft {
+  finished: List<List<Decision>>,
+  // For each unit, the finished forms that have it.
+  holders: List<List<Size>>,
+  // The remaining fields describe the open form.
+  decisions: List<Decision>,
+  // For each topic, how many more items it needs.
+  pub readonly needs: List<Size>,
+  // For each unit, whether it's in `decisions`.
+  pub readonly is_decided: List<Bool>,
+  // For each never_together rule, whether the form has one of its items.
+  is_group_used: List<Bool>,
+  // For each finished form, how many items the two have in common.
+  shared: List<Size>,
+}
+
+pub fn Draft.new(plan: Plan) -> Draft {
+  Draft {
+    finished: [],
+    holders: List.filled(plan.units.size, List<Size>()),
+    decisions: [],
+    needs: plan.topics.map(topic => topic.count),
+    is_decided: List.filled(plan.units.size, false),
+    is_group_used: List.filled(plan.rules.size, false),
+    shared: [],
+  }
+}
+
+pub fn Draft.finished_count(self) -> Size { @finished.size }
+
+// The units of each finished form.
+pub fn Draft.forms(self) -> List<List<Size>> {
+  @finished.map(form => form.filter(each => each.is_taken).map(each => each.unit))
+}
+
+// The number of finished forms that have the unit.
+pub fn Draft.uses(self, unit: Size) -> Size { @holders[unit].size }
+
+// Returns a rule that bars an undecided unit from the open form, if any does.
+pub fn Draft.obstacle(self, plan: Plan, number: Size) -> Size? {
+  unit = plan.units[number]
+  if unit.amounts.any(amount => amount.count > @needs[amount.topic]) { return unit.fit_rule }
+  if unit.groups.first_where(group => @is_group_used[group]) is some(group) { return group }
+  if unit.limit is some(limit) and @uses(number) >= limit.max_uses { return limit.rule }
+  if plan.max_shared is some(max_shared) {
+    if @holders[number].any(form => @shared[form] + unit.items.size > max_shared) {
+      return max_shared_rule
+    }
+  }
+
+  none
+}
+
+// Puts a unit that has no obstacle on the open form.
+pub fn Draft.add(edit self, plan: Plan, unit: Size) {
+  @decide(plan, Decision { unit, is_taken: true })
+}
+
+// Moves on from a form that needs nothing more to an empty one.
+pub fn Draft.finish_form(edit self, plan: Plan) {
+  decisions = copy @decisions
+  @clear_form(plan)
+  for decision in decisions {
+    if decision.is_taken { @holders[decision.unit].push(@finished.size) }
+  }
+
+  @finished.push(decisions)
+  @shared.push(0)
+}
+
+// Takes back the unit that was added last, even from a finished form, and rules it out there.
+// Returns false if there's none, which means that everything has been tried.
+pub fn Draft.backtrack(edit self, plan: Plan) -> Bool {
+  loop {
+    if @undo(plan) is some(decision) {
+      if decision.is_taken {
+        @decide(plan, Decision { unit: decision.unit, is_taken: false })
+        return true
+      }
+    } else if not @reopen_form(plan) {
+      return false
+    }
+  }
+}
+
+// Drops the open form, and opens the last finished one again. Returns false if there's none.
+fn Draft.reopen_form(edit self, plan: Plan) -> Bool {
+  @clear_form(plan)
+  decisions = @finished.pop() else return false
+  _ = @shared.pop()
+  for decision in decisions {
+    if decision.is_taken { _ = @holders[decision.unit].pop() }
+    @decide(plan, decision)
+  }
+
+  true
+}
+
+fn Draft.clear_form(edit self, plan: Plan) {
+  while @undo(plan) is not none {}
+}
+
+fn Draft.decide(edit self, plan: Plan, decision: Decision) {
+  @decisions.push(decision)
+  @is_decided[decision.unit] = true
+  if decision.is_taken { @count_unit(plan, decision.unit, 1) }
+}
+
+// Takes back the open form's last decision, and returns it.
+fn Draft.undo(edit self, plan: Plan) -> Decision? {
+  decision = try @decisions.pop()
+  @is_decided[decision.unit] = false
+  if decision.is_taken { @count_unit(plan, decision.unit, -1) }
+  decision
+}
+
+// Updates the counts for a unit that joins the open form (1) or leaves it (-1).
+fn Draft.count_unit(edit self, plan: Plan, number: Size, change: Int) {
+  unit = plan.units[number]
+  for amount in unit.amounts { @needs[amount.topic] -= change * amount.count }
+  for group in unit.groups { @is_group_used[group] = change > 0 }
+  for form in @holders[number] { @shared[form] += change * unit.items.size }
+}

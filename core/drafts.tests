@@ -1,0 +1,56 @@
+import ./banks { Bank, Item }
+import ./blame { Rule }
+import ./blueprints { Blueprint, Quota, Section }
+
+// Unit 0 is the bundle of items 0 and 1, and units 1 to 4 are items 2 to 5. A form has two items.
+fn sample_plan(max_uses: Size? = none, max_shared: Size? = none) -> Plan {
+  items = List.filled_by(6, at => Item { id: "{at}", topic: "any" })
+  sections = [Section { name: "All", quotas: [Quota { topic: "any", count: 2 }] }]
+  Plan.new(Bank.new(items, [["0", "1"]], [["2", "3"]]), Blueprint {
+    sections,
+    max_uses,
+    max_shared,
+  })
+}
+
+fn Draft.barred_by(self, plan: Plan, unit: Size) -> Rule? { plan.rules[try @obstacle(plan, unit)] }
+
+fn Draft.add_form(edit self, plan: Plan, units: [Size]) {
+  for unit in units { @add(plan, unit) }
+  @finish_form(plan)
+}
+
+test "what's on a form bars its enemies, and bundles that no longer fit" {
+  plan = sample_plan()
+  var draft = Draft.new(plan)
+  draft.add(plan, 1)
+  expect draft.barred_by(plan, 0) == :bundle(["0", "1"])
+  expect draft.barred_by(plan, 2) == :never_together(["2", "3"])
+  expect draft.barred_by(plan, 3) is none
+}
+
+test "finished forms bar too much reuse and overlap" {
+  plan = sample_plan(max_uses: 2, max_shared: 1)
+  var draft = Draft.new(plan)
+  draft.add_form(plan, [0])
+  draft.add_form(plan, [1, 3])
+  draft.add_form(plan, [1, 4])
+  expect draft.barred_by(plan, 0) == :max_shared
+  expect draft.barred_by(plan, 1) == :max_uses
+  expect draft.barred_by(plan, 3) is none
+  expect draft.forms() == [[0], [1, 3], [1, 4]]
+}
+
+test "backtracking reaches into finished forms, and ends when nothing is left to take back" {
+  plan = sample_plan()
+  var draft = Draft.new(plan)
+  draft.add_form(plan, [1, 3])
+  expect draft.backtrack(plan)
+  expect draft.finished_count() == 0 and draft.needs[1] == 1
+  expect draft.is_decided == [false, true, false, true, false]
+
+  expect draft.backtrack(plan)
+  expect draft.is_decided == [false, true, false, false, false] and draft.needs[1] == 2
+  expect not draft.backtrack(plan)
+  expect draft == Draft.new(plan)
+}
