@@ -1,11 +1,18 @@
-// Draws many different questionnaires from one item bank to a common blueprint.
+// Draws many different questionnaires from one item bank to a common blueprint. It limits reuse and
+// overlap, and gives each form a key that translates shuffled answers back to the bank.
 
 pub module
 
+import random
+import ./core/audit
 import ./core/banks
+import ./core/blame
 import ./core/blueprints
 import ./core/forms
 import ./core/keys
+import ./core/layout
+import ./core/plans { Plan }
+import ./core/search
 
 pub type Item = banks.Item
 pub type Pin = banks.Pin
@@ -15,6 +22,7 @@ pub type BankError = banks.BankError
 pub type Blueprint = blueprints.Blueprint
 pub type Section = blueprints.Section
 pub type Quota = blueprints.Quota
+pub type BlueprintError = blueprints.BlueprintError
 
 pub type Form = forms.Form
 pub type Question = forms.Question
@@ -23,3 +31,41 @@ pub type KeyEntry = keys.Entry
 pub type Response = keys.Response
 pub type Original = keys.Original
 pub type ResponseError = keys.ResponseError
+
+pub type Blocked = blame.Blocked
+pub type Outcome = blame.Outcome
+pub type Rule = blame.Rule
+pub type Blame = blame.Blame
+
+pub const default_max_backtracks = 100_000
+
+// Returns `count` forms that follow the blueprint. The same arguments give the same forms.
+//
+// It fails with Blocked if there are no such forms, or if it hasn't found them after taking back
+// `max_backtracks` choices.
+pub fn draw(
+  bank: Bank,
+  blueprint: Blueprint,
+  count: Size,
+  seed: Int,
+  max_backtracks: Size = default_max_backtracks,
+) -> List<Form> fails BlueprintError | Blocked {
+  claim if succeeds {
+    result.size == count and audit.follow_rules(bank, blueprint, result)
+  }
+
+  claim if succeeds {
+    every form in result { forms.is_faithful(bank, form) }
+  }
+
+  plan = Plan.new(bank, blueprint)
+  var rng = random.new(seed), drawn = List<Form>()
+  chosen = search.choose_units(plan, count, max_backtracks, edit rng)
+  for number in 0..count {
+    slots = layout.arrange(bank, blueprint, plan, chosen[number], edit rng)
+    drawn.push(forms.present(bank, slots, edit rng))
+  }
+
+  if not audit.passes(bank, blueprint, drawn) { panic("the search made forms that break a rule") }
+  drawn
+}

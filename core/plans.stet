@@ -122,6 +122,11 @@ fn Plan.add_unit(edit self, bank: Bank, facts: [ItemFacts], items: [Size], fit_r
   @units.push(Unit { items, section, amounts, fit_rule, groups, limit })
 }
 
+// How many items of an asked topic the bank has.
+pub fn Plan.supply_of(self, topic: Size) -> Int {
+  @topics[topic].pool.sum(unit => @units[unit].amount_of(topic))
+}
+
 // How many of the unit's items the topic has.
 pub fn Unit.amount_of(self, topic: Size) -> Size {
   @amounts.first_where(amount => amount.topic == topic)?.count else 0

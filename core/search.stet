@@ -1,0 +1,81 @@
+// Chooses each form's units by backtracking. It fills one form at a time, a topic at a time.
+
+import random { Rng }
+import ./blame { Blocked, blocked_by }
+import ./drafts { Draft }
+import ./plans { Plan }
+
+type Search {
+  draft: Draft,
+  // For each rule, how often it has barred a unit from a topic that then couldn't be filled.
+  blames: List<Int>,
+  // The units of the topic that's being filled, with the most wanted first.
+  candidates: List<Size> = [],
+  // The form and the topic that `candidates` is for.
+  turn: (Size, Size)? = none,
+}
+
+// Returns the units of each form.
+pub fn choose_units(
+  plan: Plan,
+  form_count: Size,
+  max_backtracks: Size,
+  edit rng: Rng,
+) -> List<List<Size>> fails Blocked {
+  var search = Search { draft: Draft.new(plan), blames: List.filled(plan.rules.size, 0) }
+  var backtracks = 0
+  while not search.advance(plan, form_count, edit rng) {
+    if not search.draft.backtrack(plan) { fail blocked_by(:impossible, plan.rules, search.blames) }
+    if backtracks == max_backtracks { fail blocked_by(:gave_up, plan.rules, search.blames) }
+    backtracks += 1
+  }
+
+  search.draft.forms()
+}
+
+// Adds units until all of the forms are finished, or returns false at a dead end.
+fn Search.advance(edit self, plan: Plan, form_count: Size, edit rng: Rng) -> Bool {
+  while @draft.finished_count() < form_count {
+    if @draft.needs.find_where(need => need > 0) is some(topic) {
+      @turn_to(plan, topic, edit rng)
+      @draft.add(plan, @next_unit(plan, topic) else return false)
+    } else {
+      @draft.finish_form(plan)
+    }
+  }
+
+  true
+}
+
+// Lists a topic's units with the least used first, which spreads the forms over the whole bank.
+fn Search.turn_to(edit self, plan: Plan, topic: Size, edit rng: Rng) {
+  turn = (@draft.finished_count(), topic)
+  if @turn == turn { return }
+
+  var candidates = copy plan.topics[topic].pool
+  rng.shuffle(edit candidates)
+  candidates.sort_by_int(unit => @draft.uses(unit))
+  @candidates = candidates
+  @turn = turn
+}
+
+// Returns the unit to try next. If those that are left couldn't fill the topic even together, it
+// blames the rules that bar the others, and returns none.
+fn Search.next_unit(edit self, plan: Plan, topic: Size) -> Size? {
+  var best: Size? = none, supply = 0, obstacles = List<Size>()
+  for unit in @candidates {
+    if @draft.is_decided[unit] { continue }
+    if @draft.obstacle(plan, unit) is some(rule) {
+      obstacles.push(rule)
+      continue
+    }
+
+    if best is none { best = unit }
+    supply += plan.units[unit].amount_of(topic)
+    if supply >= @draft.needs[topic] { return best }
+  }
+
+  for rule in obstacles { @blames[rule] += 1 }
+  if plan.supply_of(topic) < plan.topics[topic].count { @blames[plan.topics[topic].rule] += 1 }
+  none
+}

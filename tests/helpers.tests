@@ -1,0 +1,32 @@
+import variedforms { Bank, Blocked, Blueprint, Form, Item, Quota, Section, draw }
+
+// Makes items with ids such as "maps0" and "maps1".
+pub fn items_on(topic: Str, count: Size) -> List<Item> {
+  List.filled_by(count, at => Item { id: "{topic}{at}", topic })
+}
+
+// Makes a blueprint with one section.
+pub fn asking(
+  counts: [(Str, Size)],
+  max_uses: Size? = none,
+  max_shared: Size? = none,
+) -> Blueprint {
+  quotas = counts.map(((topic, count)) => Quota { topic, count })
+  Blueprint { sections: [Section { name: "All", quotas }], max_uses, max_shared }
+}
+
+pub fn ids_of(form: Form) -> List<Text> { form.key.entries.map(entry => entry.item) }
+
+// Returns why a draw failed, or none if it didn't.
+pub fn blockage(
+  bank: Bank,
+  blueprint: Blueprint,
+  count: Size,
+  max_backtracks: Size = 2000,
+) -> Blocked? {
+  _ = draw(bank, blueprint, count, seed: 1, max_backtracks: max_backtracks) catch Blocked(blocked) {
+    return blocked
+  }
+
+  none
+}
