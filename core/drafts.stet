@@ -1,12 +1,15 @@
 // The forms that a search has made so far, and what they allow it to add.
 
 import ./plans { Plan, max_shared_rule }
+import ./shortages { spare_uses }
 
 // A unit that was put on a form, or that was tried there and is now ruled out.
 type Decision { unit: Size, is_taken: Bool }
 
 // There are some finished forms, and one open form that's being filled.
 pub type Draft {
+  // The number of forms that are wanted.
+  form_count: Size,
   finished: List<List<Decision>>,
   // For each unit, the finished forms that have it.
   holders: List<List<Size>>,
@@ -20,10 +23,13 @@ pub type Draft {
   is_group_used: List<Bool>,
   // For each finished form, how many items the two have in common.
   shared: List<Size>,
+  // For each topic, how many scarce items it can take and still leave enough for the later forms.
+  spare: List<i128>,
 }
 
-pub fn Draft.new(plan: Plan) -> Draft {
-  Draft {
+pub fn Draft.new(plan: Plan, form_count: Size) -> Draft {
+  var draft = Draft {
+    form_count,
     finished: [],
     holders: List.filled(plan.units.size, List<Size>()),
     decisions: [],
@@ -31,8 +37,14 @@ pub fn Draft.new(plan: Plan) -> Draft {
     is_decided: List.filled(plan.units.size, false),
     is_group_used: List.filled(plan.rules.size, false),
     shared: [],
+    spare: [],
   }
+
+  draft.count_spare(plan)
+  draft
 }
+
+pub fn Draft.is_complete(self) -> Bool { @finished.size == @form_count }
 
 pub fn Draft.finished_count(self) -> Size { @finished.size }
 
@@ -49,7 +61,11 @@ pub fn Draft.obstacle(self, plan: Plan, number: Size) -> Size? {
   unit = plan.units[number]
   if unit.amounts.any(amount => amount.count > @needs[amount.topic]) { return unit.fit_rule }
   if unit.groups.first_where(group => @is_group_used[group]) is some(group) { return group }
-  if unit.limit is some(limit) and @uses(number) >= limit.max_uses { return limit.rule }
+  if unit.limit is some(limit) and @is_scarce(plan, number) {
+    starves_later_forms = unit.amounts.any(amount => amount.count > @spare[amount.topic])
+    if @uses(number) >= limit.max_uses or starves_later_forms { return limit.rule }
+  }
+
   if plan.max_shared is some(max_shared) {
     if @holders[number].any(form => @shared[form] + unit.items.size > max_shared) {
       return max_shared_rule
@@ -57,6 +73,20 @@ pub fn Draft.obstacle(self, plan: Plan, number: Size) -> Size? {
   }
 
   none
+}
+
+// Whether the unit has too few uses left to be on the open form and on every later one.
+fn Draft.is_scarce(self, plan: Plan, unit: Size) -> Bool {
+  plan.units[unit].limit is some(limit)
+    and limit.max_uses - @uses(unit) < @form_count - @finished.size
+}
+
+// Sets `spare` for an open form that's empty.
+fn Draft.count_spare(edit self, plan: Plan) {
+  later_forms = Size.of(@form_count - @finished.size - 1) else return
+  @spare = List.filled_by(plan.topics.size, topic => {
+    spare_uses(plan, topic, later_forms, unit => @uses(unit))
+  })
 }
 
 // Puts a unit that has no obstacle on the open form.
@@ -74,6 +104,7 @@ pub fn Draft.finish_form(edit self, plan: Plan) {
 
   @finished.push(decisions)
   @shared.push(0)
+  @count_spare(plan)
 }
 
 // Takes back the unit that was added last, even from a finished form, and rules it out there.
@@ -98,9 +129,10 @@ fn Draft.reopen_form(edit self, plan: Plan) -> Bool {
   _ = @shared.pop()
   for decision in decisions {
     if decision.is_taken { _ = @holders[decision.unit].pop() }
-    @decide(plan, decision)
   }
 
+  @count_spare(plan)
+  for decision in decisions { @decide(plan, decision) }
   true
 }
 
@@ -128,4 +160,7 @@ fn Draft.count_unit(edit self, plan: Plan, number: Size, change: Int) {
   for amount in unit.amounts { @needs[amount.topic] -= change * amount.count }
   for group in unit.groups { @is_group_used[group] = change > 0 }
   for form in @holders[number] { @shared[form] += change * unit.items.size }
+  if @is_scarce(plan, number) {
+    for amount in unit.amounts { @spare[amount.topic] -= change * amount.count }
+  }
 }

@@ -22,7 +22,7 @@ fn Draft.add_form(edit self, plan: Plan, units: [Size]) {
 
 test "what's on a form bars its enemies, and bundles that no longer fit" {
   plan = sample_plan()
-  var draft = Draft.new(plan)
+  var draft = Draft.new(plan, 4)
   draft.add(plan, 1)
   expect draft.barred_by(plan, 0) == :bundle(["0", "1"])
   expect draft.barred_by(plan, 2) == :never_together(["2", "3"])
@@ -31,7 +31,7 @@ test "what's on a form bars its enemies, and bundles that no longer fit" {
 
 test "finished forms bar too much reuse and overlap" {
   plan = sample_plan(max_uses: 2, max_shared: 1)
-  var draft = Draft.new(plan)
+  var draft = Draft.new(plan, 4)
   draft.add_form(plan, [0])
   draft.add_form(plan, [1, 3])
   draft.add_form(plan, [1, 4])
@@ -43,7 +43,7 @@ test "finished forms bar too much reuse and overlap" {
 
 test "backtracking reaches into finished forms, and ends when nothing is left to take back" {
   plan = sample_plan()
-  var draft = Draft.new(plan)
+  var draft = Draft.new(plan, 4)
   draft.add_form(plan, [1, 3])
   expect draft.backtrack(plan)
   expect draft.finished_count() == 0 and draft.needs[1] == 1
@@ -52,5 +52,5 @@ test "backtracking reaches into finished forms, and ends when nothing is left to
   expect draft.backtrack(plan)
   expect draft.is_decided == [false, true, false, false, false] and draft.needs[1] == 2
   expect not draft.backtrack(plan)
-  expect draft == Draft.new(plan)
+  expect draft == Draft.new(plan, 4)
 }

@@ -4,6 +4,7 @@ import random { Rng }
 import ./blame { Blocked, blocked_by }
 import ./drafts { Draft }
 import ./plans { Plan }
+import ./shortages { find_shortage }
 
 type Search {
   draft: Draft,
@@ -22,9 +23,17 @@ pub fn choose_units(
   max_backtracks: Size,
   edit rng: Rng,
 ) -> List<List<Size>> fails Blocked {
-  var search = Search { draft: Draft.new(plan), blames: List.filled(plan.rules.size, 0) }
+  var search = Search {
+    draft: Draft.new(plan, form_count),
+    blames: List.filled(plan.rules.size, 0),
+  }
+
+  shortage = find_shortage(plan, form_count)
+  for rule in shortage { search.blames[rule] += 1 }
+  if not shortage.is_empty() { fail blocked_by(:impossible, plan.rules, search.blames) }
+
   var backtracks = 0
-  while not search.advance(plan, form_count, edit rng) {
+  while not search.advance(plan, edit rng) {
     if not search.draft.backtrack(plan) { fail blocked_by(:impossible, plan.rules, search.blames) }
     if backtracks == max_backtracks { fail blocked_by(:gave_up, plan.rules, search.blames) }
     backtracks += 1
@@ -34,8 +43,8 @@ pub fn choose_units(
 }
 
 // Adds units until all of the forms are finished, or returns false at a dead end.
-fn Search.advance(edit self, plan: Plan, form_count: Size, edit rng: Rng) -> Bool {
-  while @draft.finished_count() < form_count {
+fn Search.advance(edit self, plan: Plan, edit rng: Rng) -> Bool {
+  while not @draft.is_complete() {
     if @draft.needs.find_where(need => need > 0) is some(topic) {
       @turn_to(plan, topic, edit rng)
       @draft.add(plan, @next_unit(plan, topic) else return false)
@@ -76,6 +85,5 @@ fn Search.next_unit(edit self, plan: Plan, topic: Size) -> Size? {
   }
 
   for rule in obstacles { @blames[rule] += 1 }
-  if plan.supply_of(topic) < plan.topics[topic].count { @blames[plan.topics[topic].rule] += 1 }
   none
 }

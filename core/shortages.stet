@@ -1,0 +1,58 @@
+// Counting arguments that show a request to be impossible, where a search could take forever to.
+
+import ./plans { Plan, max_shared_rule }
+
+// Returns the rules that leave too few items, or an empty list if counting alone shows nothing
+// wrong. A rule is listed once for each unit that it holds back.
+pub fn find_shortage(plan: Plan, form_count: Size) -> List<Size> {
+  if form_count == 0 { return [] }
+
+  var rules = List<Size>()
+  for number, topic in plan.topics {
+    if plan.supply_of(number) < topic.count { rules.push(topic.rule) }
+  }
+
+  if not rules.is_empty() { return rules }
+  for number, topic in plan.topics {
+    if spare_uses(plan, number, form_count, _ => 0) < 0 {
+      limits = topic.pool.filter_map(unit => plan.units[unit].limit)
+      for limit in limits {
+        if limit.max_uses < form_count { rules.push(limit.rule) }
+      }
+    }
+  }
+
+  if rules.is_empty() and must_overlap_too_much(plan, form_count) { rules.push(max_shared_rule) }
+  rules
+}
+
+// How many more uses a topic's items have left than this many forms need.
+pub fn spare_uses(plan: Plan, topic: Size, form_count: Size, uses_of: fn(Size) -> Size) -> i128 {
+  var spare = -i128(form_count) * plan.topics[topic].count
+  for number in plan.topics[topic].pool {
+    unit = plan.units[number]
+    left = if unit.limit is some(limit) { limit.max_uses - uses_of(number) } else { form_count }
+    spare += i128(min(left, form_count)) * unit.amount_of(topic)
+  }
+
+  spare
+}
+
+// An item that's on u forms is shared by u * (u - 1) ordered pairs of them. The total of that is
+// smallest when a topic's items are used evenly, and even then it may be more than the pairs allow.
+fn must_overlap_too_much(plan: Plan, form_count: Size) -> Bool {
+  max_shared = plan.max_shared else return false
+
+  // If some of the forms can't exist then nor can all, and counting fewer keeps this in an i128.
+  forms = i128(min(form_count, 1 << 32))
+  var total: i128 = 0
+  for number, topic in plan.topics {
+    if topic.count == 0 { continue }
+    supply = plan.supply_of(number)
+    uses = forms * topic.count / supply
+    items_used_once_more = forms * topic.count % supply
+    total += supply * uses * (uses - 1) + items_used_once_more * 2 * uses
+  }
+
+  total > forms * (forms - 1) * max_shared
+}
