@@ -122,6 +122,13 @@ pub fn Draft.backtrack(edit self, plan: Plan) -> Bool {
   }
 }
 
+// Discards the open form and up to `count` finished ones. Unlike backtracking it rules nothing out,
+// so a search that does this still can't overlook an answer.
+pub fn Draft.discard_forms(edit self, plan: Plan, count: Size) {
+  for _ in 0..min(count, @finished.size) { _ = @reopen_form(plan) }
+  @clear_form(plan)
+}
+
 // Drops the open form, and opens the last finished one again. Returns false if there's none.
 fn Draft.reopen_form(edit self, plan: Plan) -> Bool {
   @clear_form(plan)

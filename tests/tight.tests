@@ -1,0 +1,24 @@
+// Requests with little room to spare, which plain backtracking gives up on.
+
+import variedforms { Bank, Item, draw }
+import ./helpers { asking, blockage, items_on }
+
+test "a bank is used up exactly, although many of its items are enemies" {
+  groups: List<List<Text>> = List.filled_by(59, at => ["maps{at}", "maps{at + 1}"])
+  bank = Bank.new(items_on("maps", 60), never_together: groups)
+  expect draw(bank, asking([("maps", 10)], max_uses: 2), 12, seed: each(0..10)).size == 12
+}
+
+test "a topic that's all in bundles is filled before the topic that it shares them with" {
+  bundles: List<List<Text>> = List.filled_by(8, at => ["maps{at}", "coins{at}"])
+  bank = Bank.new(items_on("maps", 200) + items_on("coins", 8), bundles)
+  expect draw(bank, asking([("maps", 10), ("coins", 8)]), 3, seed: each(0..10)).size == 3
+}
+
+test "a small topic that can't be filled is found out, behind a large one that can" {
+  bank =
+    Bank.new(items_on("maps", 60) + items_on("coins", 2), never_together: [["coins0", "coins1"]])
+  expect blockage(bank, asking([("maps", 10), ("coins", 2)]), 5) is some(blocked)
+    and blocked.outcome == :impossible
+    and blocked.rule == :never_together(["coins0", "coins1"])
+}
