@@ -75,6 +75,19 @@ pub fn Draft.obstacle(self, plan: Plan, number: Size) -> Size? {
   none
 }
 
+// Scores a unit by how far the finished forms that have it are above the overlap that's expected by
+// now, so lower is better. Being above counts for more, since those forms are nearest the limit.
+pub fn Draft.crowding(self, plan: Plan, unit: Size, expected: F64) -> F64 {
+  halfway = F64(plan.units[unit].items.size) / 2.0
+  var total = 0.0
+  for form in @holders[unit] {
+    excess = F64(@shared[form]) + halfway - expected
+    total += if excess > 1.0 { excess * excess } else { excess }
+  }
+
+  total
+}
+
 // Whether the unit has too few uses left to be on the open form and on every later one.
 fn Draft.is_scarce(self, plan: Plan, unit: Size) -> Bool {
   plan.units[unit].limit is some(limit)

@@ -8,7 +8,7 @@ import ./blame { Blocked, blocked_by }
 import ./drafts { Draft }
 import ./plans { Plan }
 import ./retries { Retries }
-import ./shortages { find_shortage }
+import ./shortages { find_shortage, least_share_rate }
 
 type Search {
   draft: Draft,
@@ -18,7 +18,9 @@ type Search {
   dead_ends: List<Int>,
   // The order in which a form's topics are filled.
   topic_order: List<Size>,
-  // The units of the topic that's being filled, with the most wanted first.
+  // For each topic, how much each of its items adds to the overlap of two forms, at best.
+  share_rates: List<F64>,
+  // The units of the topic that's being filled, in the order in which they're looked at.
   candidates: List<Size> = [],
   // The form and the topic that `candidates` is for.
   turn: (Size, Size)? = none,
@@ -31,16 +33,19 @@ pub fn choose_units(
   max_backtracks: Size,
   edit rng: Rng,
 ) -> List<List<Size>> fails Blocked {
+  var blames = List.filled(plan.rules.size, 0)
+  shortage = find_shortage(plan, form_count)
+  for rule in shortage { blames[rule] += 1 }
+  if not shortage.is_empty() { fail blocked_by(:impossible, plan.rules, blames) }
+
+  topics = List<Size>.filled_by(plan.topics.size, topic => topic)
   var search = Search {
     draft: Draft.new(plan, form_count),
-    blames: List.filled(plan.rules.size, 0),
-    dead_ends: List.filled(plan.topics.size, 0),
-    topic_order: List<Size>.filled_by(plan.topics.size, topic => topic),
+    blames,
+    dead_ends: List.filled(topics.size, 0),
+    share_rates: topics.map(topic => least_share_rate(plan, topic, form_count)),
+    topic_order: topics,
   }
-
-  shortage = find_shortage(plan, form_count)
-  for rule in shortage { search.blames[rule] += 1 }
-  if not shortage.is_empty() { fail blocked_by(:impossible, plan.rules, search.blames) }
 
   var backtracks = 0, retries = Retries.new()
   while not search.advance(plan, edit rng) {
@@ -75,14 +80,16 @@ fn Search.retry(edit self, plan: Plan, forms_to_discard: Size) {
   @turn = none
 }
 
-// Lists a topic's units with the least used first, which spreads the forms over the whole bank.
+// Lists a topic's units. Putting the least used first spreads the forms over the whole bank. But it
+// makes rounds of forms that share nothing, and forms in different rounds then have to share more.
+// So under a limit on overlap the order is random, and `next_unit` compares several.
 fn Search.turn_to(edit self, plan: Plan, topic: Size, edit rng: Rng) {
   turn = (@draft.finished_count(), topic)
   if @turn == turn { return }
 
   var candidates = copy plan.topics[topic].pool
   rng.shuffle(edit candidates)
-  candidates.sort_by_int(unit => @draft.uses(unit))
+  if plan.max_shared is none { candidates.sort_by_int(unit => @draft.uses(unit)) }
   @candidates = candidates
   @turn = turn
 }
@@ -90,20 +97,40 @@ fn Search.turn_to(edit self, plan: Plan, topic: Size, edit rng: Rng) {
 // Returns the unit to try next. If those that are left couldn't fill the topic even together, it
 // blames the rules that bar the others, and returns none.
 fn Search.next_unit(edit self, plan: Plan, topic: Size) -> Size? {
-  var best: Size? = none, supply = 0, obstacles = List<Size>()
+  need = @draft.needs[topic]
+
+  // Comparing every unit of a large topic would cost far more than it gains.
+  wanted = if plan.max_shared is none { need } else { 32 + 4 * plan.topics[topic].count }
+  var open = List<Size>(), supply = 0, obstacles = List<Size>()
   for unit in @candidates {
+    if supply >= wanted { break }
     if @draft.is_decided[unit] { continue }
     if @draft.obstacle(plan, unit) is some(rule) {
       obstacles.push(rule)
-      continue
+    } else {
+      open.push(unit)
+      supply += plan.units[unit].amount_of(topic)
     }
-
-    if best is none { best = unit }
-    supply += plan.units[unit].amount_of(topic)
-    if supply >= @draft.needs[topic] { return best }
   }
 
-  @dead_ends[topic] += 1
-  for rule in obstacles { @blames[rule] += 1 }
-  none
+  if supply < need {
+    @dead_ends[topic] += 1
+    for rule in obstacles { @blames[rule] += 1 }
+    return none
+  }
+
+  if plan.max_shared is none { return open[0] }
+  expected = @expected_overlap(plan, topic)
+  open.min_by(unit => @draft.crowding(plan, unit, expected))
+}
+
+// What the open form would share with each other form after one more item of this topic, if the
+// overlap that can't be avoided were spread evenly over all pairs.
+fn Search.expected_overlap(self, plan: Plan, next_topic: Size) -> F64 {
+  var expected = @share_rates[next_topic]
+  for number, topic in plan.topics {
+    expected += F64(topic.count - @draft.needs[number]) * @share_rates[number]
+  }
+
+  expected
 }

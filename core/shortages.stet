@@ -38,21 +38,32 @@ pub fn spare_uses(plan: Plan, topic: Size, form_count: Size, uses_of: fn(Size) -
   spare
 }
 
-// An item that's on u forms is shared by u * (u - 1) ordered pairs of them. The total of that is
-// smallest when a topic's items are used evenly, and even then it may be more than the pairs allow.
 fn must_overlap_too_much(plan: Plan, form_count: Size) -> Bool {
   max_shared = plan.max_shared else return false
-
-  // If some of the forms can't exist then nor can all, and counting fewer keeps this in an i128.
-  forms = i128(min(form_count, 1 << 32))
+  forms = forms_to_count(form_count)
   var total: i128 = 0
-  for number, topic in plan.topics {
-    if topic.count == 0 { continue }
-    supply = plan.supply_of(number)
-    uses = forms * topic.count / supply
-    items_used_once_more = forms * topic.count % supply
-    total += supply * uses * (uses - 1) + items_used_once_more * 2 * uses
-  }
-
+  for topic in 0..plan.topics.size { total += least_sharing(plan, topic, forms) }
   total > forms * (forms - 1) * max_shared
+}
+
+// The lowest that the average chance can be that one form's item of this topic is on another form.
+pub fn least_share_rate(plan: Plan, topic: Size, form_count: Size) -> F64 {
+  forms = forms_to_count(form_count)
+  chances = forms * (forms - 1) * plan.topics[topic].count
+  if chances == 0 { 0.0 } else { F64(least_sharing(plan, topic, forms)) / F64(chances) }
+}
+
+// If some of the forms can't exist then nor can all, and counting fewer keeps the sums in an i128.
+fn forms_to_count(form_count: Size) -> i128 { min(form_count, 1 << 32) }
+
+// An item that's on u forms is shared by u * (u - 1) ordered pairs of them. Returns the smallest
+// total of that for a topic, which comes of using its items evenly. It has to have enough items.
+fn least_sharing(plan: Plan, topic: Size, forms: i128) -> i128 {
+  all_uses = forms * plan.topics[topic].count
+  if all_uses == 0 { return 0 }
+
+  supply = plan.supply_of(topic)
+  uses = all_uses / supply
+  items_used_once_more = all_uses % supply
+  supply * uses * (uses - 1) + items_used_once_more * 2 * uses
 }

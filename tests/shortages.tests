@@ -1,6 +1,6 @@
 // Requests that are too large to search through, and that counting settles.
 
-import variedforms { Bank, Blueprint, Rule, default_max_backtracks }
+import variedforms { Bank, Blueprint, Rule }
 import ./helpers { asking, blockage, items_on }
 
 fn expect_impossible(bank: Bank, blueprint: Blueprint, count: Size, rule: Rule) {
@@ -17,7 +17,7 @@ test "one form more than the limit on reuse allows is impossible" {
 
 test "one form more than the limit on overlap allows is impossible" {
   bank = Bank.new(items_on("maps", 7))
-  expect blockage(bank, asking([("maps", 3)], max_shared: 1), 7, default_max_backtracks) is none
+  expect blockage(bank, asking([("maps", 3)], max_shared: 1), 7) is none
   expect_impossible(bank, asking([("maps", 3)], max_shared: 1), 8, :max_shared)
 }
 

@@ -22,3 +22,19 @@ test "a small topic that can't be filled is found out, behind a large one that c
     and blocked.outcome == :impossible
     and blocked.rule == :never_together(["coins0", "coins1"])
 }
+
+test "every two of 7 forms share exactly one item, and so do every two of 13" {
+  seed = each(0..5)
+  expect draw(Bank.new(items_on("maps", 7)), asking([("maps", 3)], max_shared: 1), 7, seed).size
+    == 7
+  expect draw(Bank.new(items_on("maps", 13)), asking([("maps", 4)], max_shared: 1), 13, seed).size
+    == 13
+}
+
+// Each pair shares 4.5 items on average. With two rounds of six separate forms, some would share 9.
+test "overlap is spread over all pairs of forms" {
+  topics: [Str] = ["a", "b", "c", "d", "e"]
+  bank = Bank.new(topics.flat_map(topic => items_on(topic, 60)))
+  counts: List<(Str, Size)> = topics.map(topic => (topic, 10))
+  expect draw(bank, asking(counts, max_uses: 2, max_shared: 6), 12, seed: each(0..3)).size == 12
+}
