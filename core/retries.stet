@@ -18,7 +18,7 @@ pub type Retries {
   // The dead ends since each of these things last happened.
   since_retry: Int = 0,
   since_discard: Int = 0,
-  since_record: Int = 0,
+  pub readonly since_record: Int = 0,
 }
 
 pub fn Retries.new() -> Retries { Retries {} }

@@ -10,8 +10,17 @@ import ./plans { Plan }
 import ./retries { Retries }
 import ./shortages { find_shortage, least_share_rate }
 
+// Taking the least used units spreads the forms over the whole bank, which suits a limit on reuse.
+// But it makes rounds of forms that share nothing, so forms in different rounds have to share more.
+// Aiming for the same overlap in every pair suits a tight limit on that, but uses the bank
+// unevenly.
+type Strategy = least_used | even_overlap
+
 type Search {
   draft: Draft,
+  strategy: Strategy = :least_used,
+  // The search changes its strategy after this many dead ends with no progress.
+  patience: Int = 1000,
   // For each rule, how often it has barred a unit from a topic that then couldn't be filled.
   blames: List<Int>,
   // For each topic, how often it couldn't be filled.
@@ -54,6 +63,10 @@ pub fn choose_units(
     if backtracks == max_backtracks { fail blocked_by(:gave_up, plan.rules, search.blames) }
     backtracks += 1
     if retries.after_dead_end(finished) is some(forms) { search.retry(plan, forms) }
+    if plan.max_shared is not none and retries.since_record >= search.patience {
+      search.change_strategy(plan)
+      retries = Retries.new()
+    }
   }
 
   search.draft.forms()
@@ -80,16 +93,21 @@ fn Search.retry(edit self, plan: Plan, forms_to_discard: Size) {
   @turn = none
 }
 
-// Lists a topic's units. Putting the least used first spreads the forms over the whole bank. But it
-// makes rounds of forms that share nothing, and forms in different rounds then have to share more.
-// So under a limit on overlap the order is random, and `next_unit` compares several.
+// Starts from nothing with the other strategy, and gives that one longer.
+fn Search.change_strategy(edit self, plan: Plan) {
+  @strategy = if @strategy == :least_used { :even_overlap } else { :least_used }
+  @patience *= 4
+  @retry(plan, @draft.finished_count())
+}
+
+// Lists a topic's units, unless the last unit was chosen for this same topic and form.
 fn Search.turn_to(edit self, plan: Plan, topic: Size, edit rng: Rng) {
   turn = (@draft.finished_count(), topic)
   if @turn == turn { return }
 
   var candidates = copy plan.topics[topic].pool
   rng.shuffle(edit candidates)
-  if plan.max_shared is none { candidates.sort_by_int(unit => @draft.uses(unit)) }
+  if @strategy == :least_used { candidates.sort_by_int(unit => @draft.uses(unit)) }
   @candidates = candidates
   @turn = turn
 }
@@ -100,7 +118,7 @@ fn Search.next_unit(edit self, plan: Plan, topic: Size) -> Size? {
   need = @draft.needs[topic]
 
   // Comparing every unit of a large topic would cost far more than it gains.
-  wanted = if plan.max_shared is none { need } else { 32 + 4 * plan.topics[topic].count }
+  wanted = if @strategy == :least_used { need } else { 32 + 4 * plan.topics[topic].count }
   var open = List<Size>(), supply = 0, obstacles = List<Size>()
   for unit in @candidates {
     if supply >= wanted { break }
@@ -119,7 +137,7 @@ fn Search.next_unit(edit self, plan: Plan, topic: Size) -> Size? {
     return none
   }
 
-  if plan.max_shared is none { return open[0] }
+  if @strategy == :least_used { return open[0] }
   expected = @expected_overlap(plan, topic)
   open.min_by(unit => @draft.crowding(plan, unit, expected))
 }

@@ -38,3 +38,12 @@ test "overlap is spread over all pairs of forms" {
   counts: List<(Str, Size)> = topics.map(topic => (topic, 10))
   expect draw(bank, asking(counts, max_uses: 2, max_shared: 6), 12, seed: each(0..3)).size == 12
 }
+
+// Aiming for even overlap would leave the bundles unused until the other items had run out.
+test "a loose limit on overlap doesn't get in the way of a tight limit on reuse" {
+  bundles: List<List<Text>> = List.filled_by(20, at => List.filled_by(3, i => "maps{3 * at + i}"))
+  bank = Bank.new(items_on("maps", 300), bundles)
+  forms =
+    draw(bank, asking([("maps", 10)], max_uses: 21, max_shared: 5), 600, 1, max_backtracks: 500)
+  expect forms.size == 600
+}
