@@ -1,5 +1,7 @@
 // The item bank: the items, and which of them belong together or apart.
 
+import json { Json }
+
 // Where an item goes in its section. Items with the same pin keep the bank's order.
 pub type Pin = free | first | last
 
@@ -14,6 +16,8 @@ pub data Item {
   // The most forms that may have this item. It replaces the blueprint's limit.
   max_uses: Size? = none,
 }
+
+pub Item is Json
 
 // Each case holds the id of the item that's at fault.
 pub type BankError =

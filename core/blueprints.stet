@@ -1,5 +1,7 @@
 // The blueprint: what every form has to cover, and how alike the forms may be.
 
+import json { Json }
+
 // Each form has exactly `count` items of this topic.
 pub data Quota { topic: Text, count: Size }
 
@@ -14,6 +16,8 @@ pub data Blueprint {
   // The most items that any two forms may have in common.
   max_shared: Size? = none,
 }
+
+pub Blueprint is Json
 
 pub type BlueprintError =
   | duplicate_section(Text)

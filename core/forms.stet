@@ -1,5 +1,6 @@
 // A form: the questions that a respondent sees, and the key to them.
 
+import json { Json }
 import random { Rng }
 import ./banks { Bank, Item }
 import ./keys { Entry, Key }
@@ -15,6 +16,9 @@ pub data Form {
   items: List<Size>,
   key: Key,
 }
+
+pub Form is Json
+pub Question is Json
 
 // An item's position in the bank, and the name of the section that asks it.
 pub data Slot { item: Size, section: Text }

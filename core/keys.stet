@@ -1,5 +1,7 @@
 // A form's key, which translates between that form and the bank. All positions count from 0.
 
+import json { Json }
+
 // A choice as the respondent saw it.
 pub data Response { question: Size, choice: Size }
 
@@ -10,6 +12,8 @@ pub data Original { item: Text, choice: Size }
 pub data Entry { item: Text, choices: List<Size> }
 
 pub data Key { entries: List<Entry> }
+
+pub Key is Json
 
 // The form has no such question, or that question has no such choice.
 pub type ResponseError = no_such_question(Size) | no_such_choice(Response)

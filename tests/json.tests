@@ -1,0 +1,25 @@
+import json
+import variedforms { Bank, Blueprint, Form, Item, Key, Original, Response, draw }
+
+test "a bank and a blueprint can be read from JSON, and the forms can be saved" {
+  items = [
+    `{"id": "pet", "topic": "home", "choices": ["cat", "dog", "none"], "pinned_choices": [2]}`,
+    `{"id": "bye", "topic": "home", "pin": "last", "max_uses": 2}`,
+  ].map(line => json.decode_strict<Item>(line))
+
+  blueprint = json.decode_strict<Blueprint>(
+    `{"sections": [{"name": "Home", "quotas": [{"topic": "home", "count": 2}]}], "max_shared": 2}`
+  )
+
+  forms = draw(Bank.new(items), blueprint, 2, seed: 1)
+  expect forms.all(form => form.items == [0, 1])
+  expect json.decode<List<Form>>(json.encode(forms)) == forms
+}
+
+// Keys outlive the program that drew them, so this layout mustn't change.
+test "a saved key still translates" {
+  saved = `{"entries":[{"item":"pet","choices":[1,0,2]}]}`
+  key = json.decode<Key>(saved)
+  expect key.translate(Response { question: 0, choice: 0 }) == Original { item: "pet", choice: 1 }
+  expect json.encode(key) == saved
+}
