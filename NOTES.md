@@ -19,3 +19,17 @@
 6. What I pinned stays where I pinned it.
 7. A failed search names the rule that blocked it most, and says that my request is impossible only
    if it is.
+
+## Other rules
+- An item whose topic the blueprint doesn't ask for is never drawn, and nor is a bundle that has one.
+- A topic may be counted in only one section, and sections have different names.
+- An item may be in any number of never_together groups, but in only one bundle. A bundle that has
+  two items of one group, or is pinned both first and last, is refused.
+- A bundle is limited by the lowest `max_uses` of its items. An item with a `max_uses` of 0 is never
+  drawn.
+- Items with the same pin are asked in the bank's order.
+- Without `max_shared`, two forms may have the same items, though the least used are taken first.
+- Asking for no forms returns an empty list, and a blueprint with no counts gives empty forms.
+- A request that counting alone rules out is `:impossible` without a search. A topic that has too few
+  items is then named ahead of a limit on reuse, and that ahead of the limit on overlap.
+- Of two rules that blocked a search equally often, the same one is always named.
