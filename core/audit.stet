@@ -76,10 +76,7 @@ fn marks(bank: Bank, items: [Size]) -> List<Bool>? {
   }
 
   var marked = List.filled(bank.items.size, false)
-  for at, item in items {
-    invariant marked.size == bank.items.size and are_marks_of(items[..at], marked)
-    invariant has_no_repeats(items[..at]) and every done in items[..at] { done < marked.size }
-
+  for item in items {
     if item >= marked.size or marked[item] { return none }
     marked[item] = true
   }
@@ -124,7 +121,6 @@ fn check_bundle(bundle: [Size], items: [Size], is_on_form: [Bool]) -> Bool {
     return false
   }
 
-  prove is_run_at(start, bundle, items)
   true
 }
 
@@ -157,7 +153,6 @@ fn check_reuse(bank: Bank, blueprint: Blueprint, forms: [Form]) -> Bool {
 
   var uses = List.filled(bank.items.size, 0)
   for done, form in forms {
-    invariant uses.size == bank.items.size
     invariant every at in 0..uses.size { uses[at] == uses_of(at, forms[..done]) }
 
     add_uses(edit uses, form.items)

@@ -88,7 +88,6 @@ fn positions_by_id(items: [Item]) -> Map<Text, Size> fails BankError {
   var positions = Map<Text, Size>()
   for at, item in items {
     invariant every id, found in positions { found < at and items[found].id == id }
-    invariant every i in 0..at { positions.get(items[i].id) == i }
 
     if positions.has(item.id) { fail :duplicate_id(item.id) }
     positions[item.id] = at

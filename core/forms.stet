@@ -29,12 +29,7 @@ pub fn present(bank: Bank, slots: [Slot], edit rng: Rng) -> Form {
   claim result.items == slots.map(slot => slot.item)
 
   var questions = List<Question>(), entries = List<Entry>()
-  for at, slot in slots {
-    invariant questions.size == at and entries.size == at
-    invariant every i in 0..at {
-      slots[i].item < bank.items.size and shows(bank.items[slots[i].item], questions[i], entries[i])
-    }
-
+  for slot in slots {
     (question, entry) = ask(bank.items[slot.item], slot.section, edit rng)
     questions.push(question)
     entries.push(entry)

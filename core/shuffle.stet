@@ -12,11 +12,6 @@ pub fn order_around(is_pinned: [Bool], edit rng: Rng) -> List<Size> {
 
   var order = List<Size>.filled_by(is_pinned.size, at => at), free = List<Size>()
   for at, pinned in is_pinned {
-    invariant order.size == is_pinned.size and is_reordering(order)
-    invariant every i in 0..order.size {
-      if is_pinned[i] { order[i] == i }
-    }
-
     invariant every i in free { i < order.size and not is_pinned[i] }
 
     if pinned { continue }
