@@ -23,6 +23,8 @@
 ## Other rules
 - An item whose topic the blueprint doesn't ask for is never drawn, and nor is a bundle that has one.
 - A topic may be counted in only one section, and sections have different names.
+- A section that asks for nothing isn't on the form, and a pinned section's position is counted among
+  those that are.
 - An item may be in any number of never_together groups, but in only one bundle. A bundle that has
   two items of one group, or is pinned both first and last, is refused.
 - A bundle is limited by the lowest `max_uses` of its items. An item with a `max_uses` of 0 is never

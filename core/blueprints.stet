@@ -8,6 +8,9 @@ pub data Quota { topic: Text, count: Size }
 // A pinned section keeps its position among the sections, and the others are shuffled around it.
 pub data Section { name: Text, quotas: List<Quota>, is_pinned: Bool = false }
 
+// Whether the section has no questions, and so isn't on any form.
+internal fn Section.is_empty(self) -> Bool { @quotas.all(quota => quota.count == 0) }
+
 // A limit of none is no limit.
 pub data Blueprint {
   sections: List<Section>,

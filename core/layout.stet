@@ -20,8 +20,10 @@ pub fn arrange(
     by_section[plan.units[unit].section].push(plan.units[unit].items)
   }
 
+  // If an empty section changed places with another, a pinned one between them would move.
+  stays = blueprint.sections.map(section => section.is_pinned or section.is_empty())
   var slots = List<Slot>()
-  for number in order_around(blueprint.sections.map(section => section.is_pinned), edit rng) {
+  for number in order_around(stays, edit rng) {
     for item in arrange_section(bank, by_section[number], edit rng) {
       slots.push(Slot { item, section: blueprint.sections[number].name })
     }

@@ -36,3 +36,12 @@ test "items are shuffled between the pinned ones, and a bundle moves as a whole"
   expect orders(bank, [section("A", 7)])
     == Set<Text>.of(["A4 A5 A6 A2 A3 A1 A0", "A4 A5 A6 A3 A1 A2 A0"])
 }
+
+test "a section that asks for nothing doesn't move a pinned one" {
+  topics = ["A", "B", "C"]
+  bank = Bank.new(List.filled_by(3, at => Item { id: "{at}", topic: topics[at] }))
+  var sections: List<Section> = [section("A", 1), section("B", 1, is_pinned: true), section("C", 1)]
+  empty = each(section("D", 0), Section { name: "D", quotas: [] })
+  sections.insert(each(0..4), Section { ..empty, is_pinned: each(false, true) })
+  expect orders(bank, sections) == Set<Text>.of(["A0 B1 C2", "C2 B1 A0"])
+}
