@@ -29,7 +29,8 @@
   two items of one group, or is pinned both first and last, is refused.
 - A bundle is limited by the lowest `max_uses` of its items. An item with a `max_uses` of 0 is never
   drawn.
-- Items with the same pin are asked in the bank's order.
+- Items with the same pin are asked in the bank's order. A bundle, which keeps its own order, goes
+  where its first pinned item would.
 - Without `max_shared`, two forms may have the same items, though the least used are taken first.
 - Asking for no forms returns an empty list, and a blueprint with no counts gives empty forms.
 - A request that counting alone rules out is `:impossible` without a search. A topic that has too few

@@ -34,10 +34,15 @@ pub fn arrange(
 
 // Each run is a bundle or a single item, and moves as a whole.
 fn arrange_section(bank: Bank, runs: [List<Size>], edit rng: Rng) -> List<Size> {
-  in_bank_order = runs.sorted_by(run => run[0])
+  in_bank_order = runs.sorted_by(run => place_in_bank(bank, run))
   first = in_bank_order.filter(run => bank.pin_of(run) == :first)
   last = in_bank_order.filter(run => bank.pin_of(run) == :last)
   var free = in_bank_order.filter(run => bank.pin_of(run) == :free)
   rng.shuffle(edit free)
   (first + free + last).flat_map(run => run)
+}
+
+// A bundle goes by the item that pins it, since that's the one whose place the user chose.
+fn place_in_bank(bank: Bank, run: [Size]) -> Size {
+  run.first_where(item => bank.items[item].pin != :free) else run[0]
 }

@@ -1,5 +1,5 @@
 import random
-import ./banks { Item }
+import ./banks { Item, Pin }
 import ./blueprints { Quota, Section }
 
 // Returns every order that comes up when the whole bank is arranged many times.
@@ -44,4 +44,12 @@ test "a section that asks for nothing doesn't move a pinned one" {
   empty = each(section("D", 0), Section { name: "D", quotas: [] })
   sections.insert(each(0..4), Section { ..empty, is_pinned: each(false, true) })
   expect orders(bank, sections) == Set<Text>.of(["A0 B1 C2", "C2 B1 A0"])
+}
+
+test "items with the same pin keep the bank's order, even if one is late in its bundle" {
+  var items = List.filled_by(3, at => Item { id: "{at}", topic: "A" })
+  pin = each(Pin.first, Pin.last)
+  items[1].pin = pin
+  items[2].pin = pin
+  expect orders(Bank.new(items, [["0", "2"]]), [section("A", 3)]) == Set<Text>.of(["A1 A0 A2"])
 }
