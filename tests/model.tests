@@ -1,57 +1,13 @@
 // Compares `draw` on small requests with a model that tries every combination. The model is written
 // from the rules in NOTES.md, and calls none of the package's code.
 
-import random { Rng }
-import variedforms { Bank, Blocked, Blueprint, Form, Item, Response, draw }
-import ./helpers { asking, ids_of }
-
-data Request {
-  items: List<Item>,
-  bundles: List<List<Text>>,
-  groups: List<List<Text>>,
-  blueprint: Blueprint,
-  count: Size,
-}
-
-fn maybe_below(limit: Int, edit rng: Rng) -> Size? {
-  if rng.chance(0.5) { rng.below(limit) } else { none }
-}
-
-fn random_request(edit rng: Rng) -> Request {
-  var items = List<Item>()
-  for at in 0..rng.between(3, 8) {
-    items.push(Item {
-      id: "item{at}",
-      topic: ["maps", "maps", "maps", "coins", "coins", "coins", "other"][rng.below(7)],
-      prompt: "Question {at}",
-      choices: List.filled_by(rng.below(5), choice => "Choice {choice} of {at}"),
-      max_uses: if rng.chance(0.3) { maybe_below(4, edit rng) } else { none },
-    })
-  }
-
-  // Bundles are cut from one shuffled list, and a group takes at most one item of each piece.
-  var loose = items.map(item => item.id), pieces = List<List<Text>>()
-  rng.shuffle(edit loose)
-  while not loose.is_empty() {
-    size = if rng.chance(0.75) { 1 } else { rng.between(2, 3) }
-    pieces.push(loose.split_off(max(loose.size - size, 0)))
-  }
-
-  var groups = List<List<Text>>()
-  for _ in 0..rng.below(3) {
-    chosen = rng.sample(pieces, rng.between(2, 3))
-    groups.push(chosen.map(piece => piece[rng.below(piece.size)]))
-  }
-
-  counts: [(Str, Size)] = [("maps", rng.between(1, 2)), ("coins", rng.below(3))]
-  max_uses: Size? = maybe_below(3, edit rng).map(limit => limit + 1)
-  blueprint = asking(counts, max_uses, maybe_below(3, edit rng))
-  bundles = pieces.filter(piece => piece.size > 1)
-  Request { items, bundles, groups, blueprint, count: rng.between(1, 4) }
-}
+import random
+import variedforms { Blocked, Form, Pin, Response, draw }
+import ./helpers { ids_of }
+import ./requests { Request, random_request, roomy_request }
 
 fn Request.allows_form(self, ids: [Text]) -> Bool {
-  quotas = @blueprint.sections[0].quotas
+  quotas = @blueprint.sections.flat_map(section => section.quotas)
   chosen = @items.filter(item => ids.has(item.id))
   ids.size == quotas.sum(quota => quota.count)
     and quotas.all(quota => chosen.count(item => item.topic == quota.topic) == quota.count)
@@ -97,15 +53,60 @@ fn check_forms(request: Request, forms: [Form]) {
   }
 
   for form in forms {
-    for question, shown in form.questions {
-      for choice, text in shown.choices {
-        original = form.key.translate(Response { question, choice })
-        item = request.items.first_where(each => each.id == original.item) else panic("no such id")
-        expect item.prompt == shown.prompt and item.choices[original.choice] == text
-        expect form.key.locate(original) == Response { question, choice }
-      }
+    check_choices(request, form)
+    check_sections(request, form)
+  }
+}
+
+fn check_choices(request: Request, form: Form) {
+  for question, shown in form.questions {
+    item = request.item(form.key.item(question))
+    expect item.prompt == shown.prompt and item.choices.sorted() == shown.choices.sorted()
+    expect item.pinned_choices.all(choice => shown.choices[choice] == item.choices[choice])
+    for choice, text in shown.choices {
+      original = form.key.translate(Response { question, choice })
+      expect original.item == item.id and item.choices[original.choice] == text
+      expect form.key.locate(original) == Response { question, choice }
     }
   }
+}
+
+// Reads the form as a respondent would, who only knows of a section by its questions.
+fn check_sections(request: Request, form: Form) {
+  asked = request.blueprint.sections.filter(section => section.quotas.sum(quota => quota.count) > 0)
+  runs = form.questions.chunks_by(question => question.section)
+  expect runs.map(run => run[0].section).sorted() == asked.map(section => section.name).sorted()
+
+  var start = 0
+  for place, run in runs {
+    given =
+      asked.find_where(section => section.name == run[0].section) else panic("no such section")
+    expect place == given or not asked[given].is_pinned
+
+    ids = copy ids_of(form)[start..start + run.size]
+    expect ids.all(id => asked[given].quotas.any(quota => quota.topic == request.item(id).topic))
+    check_item_pins(request, ids)
+    start += run.size
+  }
+}
+
+fn check_item_pins(request: Request, section: [Text]) {
+  first = request.pinned(section, :first)
+  last = request.pinned(section, :last)
+  expect section.first_items(first.size) == first and section.last_items(last.size) == last
+}
+
+// Those of the items that have this pin, in the bank's order, each with the rest of its bundle.
+fn Request.pinned(self, ids: [Text], pin: Pin) -> List<Text> {
+  var in_order = List<Text>()
+  for item in @items {
+    run = @bundle_of(item.id)
+    if ids.has(item.id) and run.first_where(id => @item(id).pin == pin) == item.id {
+      in_order.extend(run)
+    }
+  }
+
+  in_order
 }
 
 // A rule that got no blame can't be what made the request impossible.
@@ -121,8 +122,7 @@ fn check_blocked(request: Request, blocked: Blocked) {
 
 // Returns whether forms were found.
 fn check(request: Request, seed: Int) -> Bool {
-  bank = Bank.new(request.items, request.bundles, request.groups)
-  forms = draw(bank, request.blueprint, request.count, seed) catch Blocked(blocked) {
+  forms = draw(request.bank(), request.blueprint, request.count, seed) catch Blocked(blocked) {
     check_blocked(request, blocked)
     return false
   }
@@ -144,4 +144,20 @@ test "the same holds for a fixed run of requests, with plenty of each kind" {
   }
 
   expect 500 < found < 2500
+}
+
+test "longer forms follow the rules too, with their sections and pins in place" {
+  set_time_limit(120s)
+  var rng = random.new(1), found = 0
+  for seed in 0..400 {
+    request = roomy_request(edit rng)
+    forms = draw(request.bank(), request.blueprint, request.count, seed) catch Blocked(_) {
+      continue
+    }
+
+    check_forms(request, forms)
+    found += 1
+  }
+
+  expect found > 300
 }
