@@ -58,6 +58,12 @@ pub fn draw(
     every form in result { forms.is_faithful(bank, form) }
   }
 
+  // The search sets out once, and once more after each backtrack. It doesn't give up any sooner.
+  claim search.Search.advance.calls.size <= max_backtracks + 1
+  claim if fails Blocked { outcome: :gave_up, .. } {
+    search.Search.advance.calls.size == max_backtracks + 1
+  }
+
   plan = Plan.new(bank, blueprint)
   var rng = random.new(seed), drawn = List<Form>()
   chosen = search.choose_units(plan, count, max_backtracks, edit rng)

@@ -42,6 +42,14 @@ pub fn choose_units(
   max_backtracks: Size,
   edit rng: Rng,
 ) -> List<List<Size>> fails Blocked {
+  claim if succeeds { result.size == form_count }
+
+  // The search sets out once, and once more after each backtrack.
+  claim Search.advance.calls.size <= max_backtracks + 1
+  claim if fails Blocked { outcome: :gave_up, .. } {
+    Search.advance.calls.size == max_backtracks + 1
+  }
+
   var blames = List.filled(plan.rules.size, 0)
   shortage = find_shortage(plan, form_count)
   for rule in shortage { blames[rule] += 1 }
@@ -58,6 +66,8 @@ pub fn choose_units(
 
   var backtracks = 0, retries = Retries.new()
   while not search.advance(plan, edit rng) {
+    invariant Search.advance.calls.size == backtracks and backtracks <= max_backtracks
+
     finished = search.draft.finished_count()
     if not search.draft.backtrack(plan) { fail blocked_by(:impossible, plan.rules, search.blames) }
     if backtracks == max_backtracks { fail blocked_by(:gave_up, plan.rules, search.blames) }
