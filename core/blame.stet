@@ -40,6 +40,7 @@ pub type Blocked {
 }
   claim not @blames.is_empty() and @blames[0].rule == @rule
   claim every blame in @blames { 0 < blame.times <= @blames[0].times }
+  claim every at in 1..@blames.size { @blames[at].times <= @blames[at - 1].times }
 
 Blocked is Shown {
   fn text(self) -> Text {
@@ -57,6 +58,15 @@ pub fn blocked_by(outcome: Outcome, rules: [Rule], times: [Int]) -> Blocked {
   claim every count in times { count <= result.blames[0].times }
   claim any at in 0..rules.size {
     rules[at] == result.rule and times[at] == result.blames[0].times
+  }
+
+  // Every rule that blocked it is listed with its own count, and nothing else is.
+  claim every at, count in times {
+    if count > 0 { result.blames.has(Blame { rule: rules[at], times: count }) }
+  }
+
+  claim every blame in result.blames {
+    any at in 0..rules.size { rules[at] == blame.rule and times[at] == blame.times }
   }
 
   all_blames = List.filled_by(rules.size, at => Blame { rule: rules[at], times: times[at] })

@@ -50,9 +50,28 @@ pub fn choose_units(
     Search.advance.calls.size == max_backtracks + 1
   }
 
+  // No blame is lost between dead ends, as a retry might lose it, and all of it is reported.
+  claim before Search.advance(next) {
+    if Search.advance called {
+      is_latest_tally(next.blames)
+    } else {
+      every times in next.blames { times == 0 }
+    }
+  }
+
+  claim before blocked_by(_, rules, times) {
+    rules == plan.rules
+      and if Search.advance called {
+        is_latest_tally(times)
+      } else {
+        last find_shortage returned short
+          and every rule, count in times { count == short.count(each => each == rule) }
+      }
+  }
+
   var blames = List.filled(plan.rules.size, 0)
   shortage = find_shortage(plan, form_count)
-  for rule in shortage { blames[rule] += 1 }
+  add_blame(edit blames, shortage)
   if not shortage.is_empty() { fail blocked_by(:impossible, plan.rules, blames) }
 
   topics = List<Size>.filled_by(plan.topics.size, topic => topic)
@@ -82,9 +101,26 @@ pub fn choose_units(
   search.draft.forms()
 }
 
+spec fn is_latest_tally(blames: [Int]) -> Bool {
+  last Search.advance(stuck) returned _ and stuck.blames == blames
+}
+
+// Counts once against a rule for each time that it's listed.
+fn add_blame(edit blames: [Int], rules: [Size]) {
+  claim every rule in 0..blames.size {
+    blames[rule] == (old blames)[rule] + rules.count(each => each == rule)
+  }
+
+  for rule in rules { blames[rule] += 1 }
+}
+
 // Adds units until all of the forms are finished, or returns false at a dead end.
 fn Search.advance(edit self, plan: Plan, edit rng: Rng) -> Bool {
+  claim if not result { has_blamed_barred(old @blames, self, plan) }
+
   while not @draft.is_complete() {
+    invariant @blames == old @blames
+
     if @topic_order.first_where(each => @draft.needs[each] > 0) is some(topic) {
       @turn_to(plan, topic, edit rng)
       @draft.add(plan, @next_unit(plan, topic) else return false)
@@ -125,12 +161,24 @@ fn Search.turn_to(edit self, plan: Plan, topic: Size, edit rng: Rng) {
 // Returns the unit to try next. If those that are left couldn't fill the topic even together, it
 // blames the rules that bar the others, and returns none.
 fn Search.next_unit(edit self, plan: Plan, topic: Size) -> Size? {
+  require 0 < @draft.needs[topic] <= plan.topics[topic].count
+  claim if result is none {
+    has_blamed_barred(old @blames, self, plan)
+  } else {
+    @blames == old @blames
+  }
+
   need = @draft.needs[topic]
 
   // Comparing every unit of a large topic would cost far more than it gains.
   wanted = if @strategy == :least_used { need } else { 32 + 4 * plan.topics[topic].count }
   var open = List<Size>(), supply = 0, obstacles = List<Size>()
-  for unit in @candidates {
+  for at, unit in @candidates {
+    invariant supply == 0 or not open.is_empty()
+    invariant every rule in 0..@blames.size {
+      obstacles.count(each => each == rule) == count_barred(@draft, plan, @candidates[..at], rule)
+    }
+
     if supply >= wanted { break }
     if @draft.is_decided[unit] { continue }
     if @draft.obstacle(plan, unit) is some(rule) {
@@ -143,13 +191,29 @@ fn Search.next_unit(edit self, plan: Plan, topic: Size) -> Size? {
 
   if supply < need {
     @dead_ends[topic] += 1
-    for rule in obstacles { @blames[rule] += 1 }
+    add_blame(edit @blames, obstacles)
     return none
   }
 
   if @strategy == :least_used { return open[0] }
   expected = @expected_overlap(plan, topic)
   open.min_by(unit => @draft.crowding(plan, unit, expected))
+}
+
+// Whether each barred candidate has been counted once against the rule that bars it, on top of the
+// earlier counts, and nothing else has.
+spec fn has_blamed_barred(earlier: [Int], search: Search, plan: Plan) -> Bool {
+  search.blames.size == earlier.size and every rule, times in search.blames {
+    times == earlier[rule] + count_barred(search.draft, plan, search.candidates, rule)
+  }
+}
+
+spec fn count_barred(draft: Draft, plan: Plan, units: [Size], rule: Int) -> Int {
+  units.count(unit => {
+    draft.is_decided.get(unit) == false
+      and draft.obstacle(plan, unit) is some(found)
+      and found == rule
+  })
 }
 
 // What the open form would share with each other form after one more item of this topic, if the

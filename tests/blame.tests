@@ -1,0 +1,73 @@
+// Failures whose counts are worked out by hand. Where two rules compete, the one that should be
+// named is the one that would lose a tie.
+
+import variedforms { Bank, Blueprint, Rule }
+import ./helpers { asking, blockage, items_on }
+
+fn expect_blames(bank: Bank, blueprint: Blueprint, count: Size, expected: [(Rule, Int)]) {
+  blocked = blockage(bank, blueprint, count) else panic("it found forms")
+  expect blocked.blames.map(blame => (blame.rule, blame.times)) == expected
+  expect blocked.rule == expected[0].0
+}
+
+test "a shortage counts against a limit once for each item that it holds back" {
+  var items = items_on("maps", 5)
+  items[0].max_uses = 2
+  items[1].max_uses = 6
+  expect_blames(Bank.new(items), asking([("maps", 2)], max_uses: 1), 6, [
+    (:max_uses, 3),
+    (:item_max_uses("maps0"), 1),
+  ])
+}
+
+test "a bundle that's held back counts in each topic that's short, and in no other" {
+  var items = items_on("maps", 2) + items_on("coins", 1) + items_on("flags", 5)
+  items[0].max_uses = 0
+  bank = Bank.new(items, [["coins0", "maps0", "flags0"]])
+  expect_blames(bank, asking([("maps", 1), ("coins", 1), ("flags", 1)], max_uses: 1), 2, [
+    (:item_max_uses("maps0"), 2),
+    (:max_uses, 1),
+  ])
+}
+
+test "each topic with too few items counts once" {
+  bank = Bank.new(items_on("maps", 2) + items_on("coins", 2))
+  expect_blames(bank, asking([("maps", 3), ("coins", 2), ("flags", 5)]), 1, [
+    (:quota("maps"), 1),
+    (:quota("flags"), 1),
+  ])
+}
+
+test "a shortage of uses is named ahead of too much overlap" {
+  blueprint = asking([("maps", 2)], max_uses: 1, max_shared: 0)
+  expect_blames(Bank.new(items_on("maps", 4)), blueprint, 3, [(:max_uses, 4)])
+}
+
+// Taking one enemy bars the other two, and once that one is ruled out, the next bars one. The third
+// is too few by itself, which makes three dead ends.
+test "a search adds up the blame from all of its dead ends" {
+  enemies: List<Text> = ["maps0", "maps1", "maps2"]
+  bank = Bank.new(items_on("maps", 3), never_together: [enemies])
+  expect_blames(bank, asking([("maps", 2)]), 1, [(:never_together(enemies), 3)])
+}
+
+// The bundle is too large at both dead ends, and an enemy is barred only at the first.
+test "the rule that blocked most is named, though another blocked as early" {
+  bundle: List<Text> = ["maps0", "maps1", "maps2"]
+  enemies: List<Text> = ["maps3", "maps4"]
+  expect_blames(Bank.new(items_on("maps", 5), [bundle], [enemies]), asking([("maps", 2)]), 1, [
+    (:bundle(bundle), 2),
+    (:never_together(enemies), 1),
+  ])
+}
+
+test "a rule isn't blamed for barring items from a topic that was filled anyway" {
+  enemies: List<Text> = ["coins0", "coins1"]
+  items = items_on("maps", 12) + items_on("coins", 2)
+  bundles: List<List<Text>> = List.filled_by(5, at => ["maps{2 * at}", "maps{2 * at + 1}"])
+  bank = Bank.new(items, bundles, [enemies])
+  blocked = blockage(bank, asking([("maps", 1), ("coins", 2)]), 1, max_backtracks: 0)
+    else panic("it found forms")
+
+  expect blocked.blames.map(blame => blame.rule) == [:never_together(enemies)]
+}
