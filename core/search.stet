@@ -69,20 +69,14 @@ pub fn choose_units(
       }
   }
 
-  var blames = List.filled(plan.rules.size, 0)
   shortage = find_shortage(plan, form_count)
-  add_blame(edit blames, shortage)
-  if not shortage.is_empty() { fail blocked_by(:impossible, plan.rules, blames) }
-
-  topics = List<Size>.filled_by(plan.topics.size, topic => topic)
-  var search = Search {
-    draft: Draft.new(plan, form_count),
-    blames,
-    dead_ends: List.filled(topics.size, 0),
-    share_rates: topics.map(topic => least_share_rate(plan, topic, form_count)),
-    topic_order: topics,
+  if not shortage.is_empty() {
+    var blames = List.filled(plan.rules.size, 0)
+    add_blame(edit blames, shortage)
+    fail blocked_by(:impossible, plan.rules, blames)
   }
 
+  var search = Search.new(plan, form_count)
   var backtracks = 0, retries = Retries.new()
   while not search.advance(plan, edit rng) {
     invariant Search.advance.calls.size == backtracks and backtracks <= max_backtracks
@@ -112,6 +106,17 @@ fn add_blame(edit blames: [Int], rules: [Size]) {
   }
 
   for rule in rules { blames[rule] += 1 }
+}
+
+fn Search.new(plan: Plan, form_count: Size) -> Search {
+  topics = List<Size>.filled_by(plan.topics.size, topic => topic)
+  Search {
+    draft: Draft.new(plan, form_count),
+    blames: List.filled(plan.rules.size, 0),
+    dead_ends: List.filled(topics.size, 0),
+    share_rates: topics.map(topic => least_share_rate(plan, topic, form_count)),
+    topic_order: topics,
+  }
 }
 
 // Adds units until all of the forms are finished, or returns false at a dead end.

@@ -1,0 +1,140 @@
+// Steps a search from one dead end to the next, and works out each one's blame again from the
+// request alone. So it checks the draft's running counts, and the rule that each number stands for.
+
+import random
+import ./blame { Rule }
+import /tests/requests { Request, random_request }
+
+// A dead end in the user's terms, which are ids.
+data Scene { finished: List<List<Text>>, open: List<Text> }
+
+fn Request.quota(self, topic: Str) -> Int {
+  quotas = @blueprint.sections.flat_map(section => section.quotas)
+  quotas.first_where(quota => quota.topic == topic)?.count else 0
+}
+
+fn Scene.uses(self, id: Text) -> Int { (@finished + [@open]).count(form => form.has(id)) }
+
+// The item of the bundle that has the lowest limit on reuse, and that limit.
+fn Request.tightest(self, bundle: [Text]) -> (Text, Size)? {
+  limits = bundle.filter_map(id => (id, try (@item(id).max_uses else @blueprint.max_uses)))
+  limits.min_by(each => each.1)
+}
+
+// How many places on the forms after the open one a topic's items could still fill.
+fn Request.later_supply(self, scene: Scene, topic: Str) -> Int {
+  later = @count - scene.finished.size - 1
+  @items.filter(item => item.topic == topic).sum(item => {
+    (_, limit) = @tightest(@bundle_of(item.id)) else return later
+    min(limit - scene.uses(item.id), later)
+  })
+}
+
+fn Request.starves_later_forms(self, scene: Scene, bundle: [Text]) -> Bool {
+  taken = Scene { ..scene, open: scene.open + bundle }
+  later = @count - scene.finished.size - 1
+  bundle.any(id => {
+    topic = @item(id).topic
+    @later_supply(taken, topic) < min(later * @quota(topic), @later_supply(scene, topic))
+  })
+}
+
+fn Request.barred_by(self, scene: Scene, bundle: [Text]) -> Rule? {
+  for id in bundle {
+    topic = @item(id).topic
+    if (scene.open + bundle).count(each => @item(each).topic == topic) > @quota(topic) {
+      return :bundle(bundle)
+    }
+  }
+
+  for id in bundle {
+    for group in @groups {
+      if group.has(id) and group.any(enemy => scene.open.has(enemy)) {
+        return :never_together(group)
+      }
+    }
+  }
+
+  if @tightest(bundle) is some((id, limit)) {
+    if scene.uses(id) >= limit or @starves_later_forms(scene, bundle) {
+      return if @item(id).max_uses is none { :max_uses } else { :item_max_uses(id) }
+    }
+  }
+
+  max_shared = try @blueprint.max_shared
+  for form in scene.finished {
+    if (scene.open + bundle).count(id => form.has(id)) > max_shared { return :max_shared }
+  }
+
+  none
+}
+
+fn Request.ids_in(self, plan: Plan, units: [Size]) -> List<Text> {
+  units.flat_map(unit => plan.units[unit].items.map(item => @items[item].id))
+}
+
+fn Search.scene(self, request: Request, plan: Plan) -> Scene {
+  // A draft only lists the forms that it has finished.
+  var draft = copy @draft
+  draft.finish_form(plan)
+  var finished = draft.forms().map(units => request.ids_in(plan, units))
+  open = finished.pop() else panic("a form was just finished")
+  Scene { finished, open }
+}
+
+fn Search.expected_blame(self, request: Request, plan: Plan) -> List<Rule> {
+  (_, stuck) = @turn else panic("a dead end has a topic")
+  :quota(topic) = plan.rules[plan.topics[stuck].rule] else panic("a topic's rule is its count")
+  scene = @scene(request, plan)
+  var rules = List<Rule>(), within_reach = copy scene.open
+  for unit in 0..plan.units.size {
+    bundle = request.ids_in(plan, [unit])
+    if @draft.is_decided[unit] or bundle.all(id => request.item(id).topic != topic) { continue }
+    if request.barred_by(scene, bundle) is some(rule) {
+      rules.push(rule)
+    } else {
+      within_reach.extend(bundle)
+    }
+  }
+
+  expect within_reach.count(id => request.item(id).topic == topic) < request.quota(topic)
+  rules
+}
+
+// Returns the blame for each rule. It starts again far more often than a real search would.
+fn check_dead_ends(request: Request, edit rng: Rng) -> Map<Rule, Int> {
+  plan = Plan.new(request.bank(), request.blueprint)
+  var expected = Map<Rule, Int>()
+  if not find_shortage(plan, request.count).is_empty() { return expected }
+
+  var search = Search.new(plan, request.count)
+  for _ in 0..20 {
+    if search.advance(plan, edit rng) { break }
+    for rule in search.expected_blame(request, plan) { expected.increment(rule) }
+    blames = blocked_by(:gave_up, plan.rules, search.blames).blames
+    expect blames.size == expected.size
+    expect Map.of(blames, blame => (blame.rule, blame.times)) == expected
+
+    if not search.draft.backtrack(plan) { break }
+    if rng.chance(0.2) { search.retry(plan, rng.below(3)) }
+    if rng.chance(0.1) { search.change_strategy(plan) }
+  }
+
+  expected
+}
+
+test "each dead end blames the first rule that bars each of the topic's items and bundles" {
+  set_time_limit(120s)
+  var rng = random.new(1), blamed = List<Rule>()
+  for _ in 0..10_000 {
+    request = random_request(edit rng)
+    blamed.extend(check_dead_ends(request, edit rng).keys())
+  }
+
+  // Every kind of rule that a search can blame came up often.
+  expect blamed.count(rule => rule is :bundle(_)) > 20
+  expect blamed.count(rule => rule is :never_together(_)) > 20
+  expect blamed.count(rule => rule is :item_max_uses(_)) > 20
+  expect blamed.count(rule => rule is :max_uses) > 20
+  expect blamed.count(rule => rule is :max_shared) > 20
+}
