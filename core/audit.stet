@@ -4,17 +4,20 @@
 import ./banks { Bank }
 import ./blueprints { Blueprint, Quota }
 import ./forms { Form }
+import ./placement { check_placement, is_well_placed }
 
 pub fn passes(bank: Bank, blueprint: Blueprint, forms: [Form]) -> Bool {
   claim if result { follow_rules(bank, blueprint, forms) }
 
   forms.all(form => check_form(bank, blueprint, form.items))
+    and check_placement(bank, blueprint, forms)
     and check_reuse(bank, blueprint, forms)
     and check_overlap(bank, blueprint, forms)
 }
 
 pub spec fn follow_rules(bank: Bank, blueprint: Blueprint, forms: [Form]) -> Bool {
   (every form in forms { is_valid_form(bank, blueprint, form.items) })
+    and (every form in forms { is_well_placed(bank, blueprint, form) })
     and limit_reuse(bank, blueprint, forms)
     and limit_overlap(blueprint, forms)
 }

@@ -1,5 +1,6 @@
 import ./banks { Item }
 import ./blueprints { Section }
+import ./forms { Question }
 import ./keys { Key }
 
 // Items 0 to 4 are on maps, 5 and 6 on coins, and 7 on a topic that isn't asked for.
@@ -14,7 +15,13 @@ const quotas: List<Quota> = [Quota { topic: "maps", count: 2 }, Quota { topic: "
 const unlimited = Blueprint { sections: [Section { name: "All", quotas }] }
 
 fn accepts(blueprint: Blueprint, lists: [List<Size>]) -> Bool {
-  forms = lists.map(items => Form { questions: [], items, key: Key { entries: [] } })
+  question = Question { section: "All", prompt: "", choices: [] }
+  forms = lists.map(items => Form {
+    questions: List.filled(items.size, question),
+    items,
+    key: Key { entries: [] },
+  })
+
   passes(sample_bank(), blueprint, forms)
 }
 
