@@ -26,3 +26,22 @@ pub fn translation_recovers_what_was_shown(
     and item.prompt == question.prompt
     and item.choices.get(original.choice) == shown
 }
+
+// An answer sheet agrees with the marking: `locate` leads back to the very response that was
+// translated, and so no two responses to a form are ever taken for the same choice.
+pub fn locating_undoes_translation(
+  bank: Bank,
+  blueprint: Blueprint,
+  count: Size,
+  seed: Int,
+  max_backtracks: Size,
+  number: Size,
+  response: Response,
+) -> Bool {
+  claim result
+
+  forms = draw(bank, blueprint, count, seed, max_backtracks) catch _ { return true }
+  form = forms.get(number) else return true
+  original = form.key.translate(response) catch _ { return true }
+  form.key.locate(original) == response
+}

@@ -49,6 +49,8 @@ pub type Bank {
   pub readonly bundles: List<List<Size>>,
   pub readonly never_together: List<List<Size>>,
 }
+  // A key names an item by its id, so an id can only mean one item.
+  claim has_unique_ids(@items)
 
 // A form has all of a bundle or none of it, and at most one item of each never_together group.
 // Both are given as lists of ids.
