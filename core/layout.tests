@@ -46,6 +46,13 @@ test "a section that asks for nothing doesn't move a pinned one" {
   expect orders(bank, sections) == Set<Text>.of(["A0 B1 C2", "C2 B1 A0"])
 }
 
+test "a section with a count of 0 beside its others is still shuffled" {
+  bank = Bank.new([Item { id: "0", topic: "A" }, Item { id: "1", topic: "B" }])
+  var sections = [section("A", 1), section("B", 1)]
+  sections[0].quotas.push(Quota { topic: "C", count: 0 })
+  expect orders(bank, sections) == Set<Text>.of(["A0 B1", "B1 A0"])
+}
+
 test "items with the same pin keep the bank's order, even if one is late in its bundle" {
   var items = List.filled_by(3, at => Item { id: "{at}", topic: "A" })
   pin = each(Pin.first, Pin.last)

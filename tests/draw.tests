@@ -8,6 +8,16 @@ test "the same seed gives the same forms, and another gives others" {
   expect draw(bank, blueprint, 3, seed: 1) != draw(bank, blueprint, 3, seed: 2)
 }
 
+test "the seed decides which items are drawn, and favors no set of them" {
+  bank = Bank.new(items_on("maps", 5))
+  var seen = Map<List<Size>, Int>()
+  for seed in 0..1000 {
+    seen.increment(draw(bank, asking([("maps", 2)]), 1, seed)[0].items.sorted())
+  }
+
+  expect seen.size == 10 and seen.all((_, times) => 60 < times < 140)
+}
+
 test "even with no limits, the forms are spread evenly over the bank" {
   var uses = Map<Text, Int>()
   for form in draw(Bank.new(items_on("maps", 20)), asking([("maps", 6)]), 10, seed: 1) {

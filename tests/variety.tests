@@ -44,6 +44,22 @@ test "a form is shuffled like the one before it only by chance" {
   expect 60 < repeats < 140
 }
 
+// If neither form says anything about the other, 3,200 pairs show about 980 of the 1,024 that there
+// are. If even one of the five pairs followed from the other form, they would show at most half.
+fn expect_unrelated(pairs: [(Key, Key)]) { expect Set.of(pairs).size > 950 }
+
+test "nothing about a form's shuffle follows from the form before it" {
+  keys = shuffled(100 * ways + 1, seed: 1)
+  expect_unrelated(List.filled_by(100 * ways, at => (keys[at], keys[at + 1])))
+}
+
+test "nor from any form of the seed before it" {
+  one = each(0, 1)
+  other = each(0, 1)
+  draws = List.filled_by(100 * ways + 1, seed => shuffled(2, seed))
+  expect_unrelated(List.filled_by(100 * ways, seed => (draws[seed][one], draws[seed + 1][other])))
+}
+
 test "every bit of the seed matters, and so does its sign" {
   expect shuffled(8, seed: 1 << each(0..63)) != shuffled(8, seed: 0)
   expect shuffled(8, seed: -1) != shuffled(8, seed: 1)
