@@ -50,6 +50,12 @@ pub fn choose_units(
     Search.advance.calls.size == max_backtracks + 1
   }
 
+  // It says impossible only if counting shows a shortage, or there's nothing left to take back.
+  claim if fails Blocked { outcome: :impossible, .. } {
+    (last find_shortage returned short and not short.is_empty())
+      or last Draft.backtrack returned false
+  }
+
   // No blame is lost between dead ends, as a retry might lose it, and all of it is reported.
   claim before Search.advance(next) {
     if Search.advance called {

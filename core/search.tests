@@ -3,6 +3,7 @@
 
 import random
 import ./blame { Rule }
+import /tests/model { is_possible }
 import /tests/requests { Request, random_request }
 
 // A dead end in the user's terms, which are ids.
@@ -137,4 +138,30 @@ test "each dead end blames the first rule that bars each of the topic's items an
   expect blamed.count(rule => rule is :item_max_uses(_)) > 20
   expect blamed.count(rule => rule is :max_uses) > 20
   expect blamed.count(rule => rule is :max_shared) > 20
+}
+
+// A real search settles these small requests before it would discard a finished form.
+test "starting again, from however far back, never loses an answer" {
+  set_time_limit(120s)
+  var rng = random.new(1), exhausted = 0
+  for _ in 0..10_000 {
+    request = random_request(edit rng)
+    plan = Plan.new(request.bank(), request.blueprint)
+    if not find_shortage(plan, request.count).is_empty() { continue }
+
+    var search = Search.new(plan, request.count)
+    for _ in 0..30 {
+      is_found = search.advance(plan, edit rng)
+      if not is_found and not search.draft.backtrack(plan) {
+        expect not is_possible(request)
+        exhausted += 1
+        break
+      }
+
+      if is_found or rng.chance(0.2) { search.retry(plan, rng.below(4)) }
+      if rng.chance(0.1) { search.change_strategy(plan) }
+    }
+  }
+
+  expect exhausted > 100
 }

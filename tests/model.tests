@@ -34,10 +34,10 @@ fn Request.can_extend(self, earlier: [List<Text>], candidates: [List<Text>]) -> 
   false
 }
 
-fn Request.is_possible(self) -> Bool {
+pub fn is_possible(request: Request) -> Bool {
   var subsets: List<List<Text>> = [[]]
-  for item in @items { subsets = subsets + subsets.map(ids => ids + [item.id]) }
-  @can_extend([], subsets.filter(ids => @allows_form(ids)))
+  for item in request.items { subsets = subsets + subsets.map(ids => ids + [item.id]) }
+  request.can_extend([], subsets.filter(ids => request.allows_form(ids)))
 }
 
 fn check_forms(request: Request, forms: [Form]) {
@@ -111,13 +111,13 @@ fn Request.pinned(self, ids: [Text], pin: Pin) -> List<Text> {
 
 // A rule that got no blame can't be what made the request impossible.
 fn check_blocked(request: Request, blocked: Blocked) {
-  expect blocked.outcome == :impossible and not request.is_possible()
+  expect blocked.outcome == :impossible and not is_possible(request)
 
   blamed = blocked.blames.map(blame => blame.rule)
   var looser = copy request
   looser.groups.retain(group => blamed.has(:never_together(group)))
   if not blamed.has(:max_shared) { looser.blueprint.max_shared = none }
-  expect not looser.is_possible()
+  expect not is_possible(looser)
 }
 
 // Returns whether forms were found.

@@ -1,0 +1,63 @@
+// Requests that are too large for the model, but are known to be possible. The forms are made up
+// first, and the rules are then drawn as tightly around them as they'll go.
+
+import random { Rng }
+import variedforms { Item }
+import ./helpers { asking, blockage, items_on }
+import ./requests { Request }
+
+fn planted_request(edit rng: Rng) -> Request {
+  var items = List<Item>(), counts = List<(Str, Size)>()
+  var forms = List.filled(rng.between(2, if rng.chance(0.2) { 100 } else { 8 }), List<Text>())
+  topics: [Str] = ["maps", "coins", "flags"]
+  for topic in topics {
+    pool = items_on(topic, rng.between(2, 9))
+    count = Size(rng.between(1, pool.size))
+    for edit form in forms { form.extend(rng.sample(pool, count).map(item => item.id)) }
+    items.extend(pool)
+    counts.push((topic, count))
+  }
+
+  for edit item in items {
+    if rng.chance(0.7) { item.max_uses = forms.count(form => form.has(item.id)) }
+  }
+
+  ids = items.map(item => item.id)
+  var bundles = List<List<Text>>(), groups = List<List<Text>>()
+  for _, inseparable in ids.group_by(id => forms.map(form => form.has(id))) {
+    if inseparable.size > 1 and rng.chance(0.5) { bundles.push(inseparable) }
+  }
+
+  used = ids.filter(id => forms.any(form => form.has(id)))
+  for _ in 0..30 {
+    group = rng.sample(used, rng.between(2, 3))
+    if forms.all(form => group.count(id => form.has(id)) <= 1) { groups.push(group) }
+  }
+
+  max_uses = ids.map(id => forms.count(form => form.has(id))).max()
+  blueprint = asking(counts, max_uses, most_shared(forms))
+  Request { items, bundles, groups, blueprint, count: forms.size }
+}
+
+fn most_shared(forms: [List<Text>]) -> Size {
+  var most: Size = 0
+  for at, form in forms {
+    for earlier in forms[..at] { most = max(most, form.count(id => earlier.has(id))) }
+  }
+
+  most
+}
+
+test "a request that has an answer is never called impossible, and is seldom given up on" {
+  set_time_limit(120s)
+  var rng = random.new(1), given_up = 0
+  for _ in 0..300 {
+    request = planted_request(edit rng)
+    if blockage(request.bank(), request.blueprint, request.count) is some(blocked) {
+      expect blocked.outcome == :gave_up
+      given_up += 1
+    }
+  }
+
+  expect given_up < 10
+}
