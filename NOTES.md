@@ -8,7 +8,11 @@
   refused as a mistake.
 - **What is "blocked it most"?** Here, each time the search can't fill a topic, every item or bundle
   that is barred from the topic counts once against the first rule found to bar it. The rule with
-  the highest count is named.
+  the highest count is named. Where counting alone rules a request out, a topic with too few items
+  counts once, and a limit on reuse counts once for each item or bundle that it holds back in each
+  topic that's short.
+- **What is a pinned section's position, if another section asks for nothing?** Here the empty one
+  isn't on the form, so positions are counted among the sections that a respondent sees.
 
 ## Rules that must always hold
 1. Every form has exactly the number of items that I asked for in each topic, and no item twice.
@@ -22,9 +26,8 @@
 
 ## Other rules
 - An item whose topic the blueprint doesn't ask for is never drawn, and nor is a bundle that has one.
+  A count of 0 is the same as not asking.
 - A topic may be counted in only one section, and sections have different names.
-- A section that asks for nothing isn't on the form, and a pinned section's position is counted among
-  those that are.
 - An item may be in any number of never_together groups, but in only one bundle. A bundle that has
   two items of one group, or is pinned both first and last, is refused.
 - A bundle is limited by the lowest `max_uses` of its items. An item with a `max_uses` of 0 is never
@@ -35,4 +38,6 @@
 - Asking for no forms returns an empty list, and a blueprint with no counts gives empty forms.
 - A request that counting alone rules out is `:impossible` without a search. A topic that has too few
   items is then named ahead of a limit on reuse, and that ahead of the limit on overlap.
+- Each dead end that the search goes on from uses one of `max_backtracks`, even if it starts again
+  from several forms back.
 - Of two rules that blocked a search equally often, the same one is always named.

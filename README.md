@@ -40,7 +40,7 @@ All positions count from 0, and a limit that's left out is no limit.
 | At most one of some items on a form | Their ids, in `never_together` |
 | No item on more than so many forms | `Blueprint.max_uses`. An item's own `max_uses` replaces it |
 | No two forms with more than so many items in common | `Blueprint.max_shared` |
-| A section that keeps its position | `Section.is_pinned` |
+| A section that keeps its position among those that ask for anything | `Section.is_pinned` |
 | An item or its bundle at the start or end of its section | `Item.pin`, as `:first` or `:last` |
 | Choices that keep their positions, such as "None of these" or a whole scale | `Item.pinned_choices` |
 
@@ -72,22 +72,38 @@ From a bank of 10,000 items with every kind of rule, 1,000 forms of 100 question
 10,000 forms take about 8 s. With `max_shared`, the time grows with the square of the number of forms.
 
 ## What's proved
+Nothing proves that `draw` ends or that it never panics.
+
 **Proved for every form that's returned:**
 - Each question shows its item's prompt and each of its choices once, with pinned choices in place.
 - Translating any choice that a form offers succeeds, and gives the item and choice that were shown.
+  `locate` leads from those back to the same response.
 
-**Checked on every call,** by a check that's proved to pass nothing else. If the search ever broke one
-of these, `draw` would panic and return no forms.
+**Proved of the search:**
+- It goes on from at most `max_backtracks` dead ends, and doesn't give up any sooner. That doesn't
+  limit its time, or the choices that it discards when it starts again.
+- At a dead end, each candidate that's barred counts once against the rule that's found to bar it,
+  and nothing else counts. No count is lost later. Listing the candidates and finding that rule are
+  only tested.
+- `Blocked` ranks every rule that was counted, and names one with the highest count.
+- It says `:impossible` only when its counting finds a shortage, or it has no choice left to take
+  back. That no forms exist in those two cases is only tested.
+
+**Checked on every call,** by a check that's proved to pass nothing else. If the search or the shuffle
+ever broke one of these, `draw` would panic and return no forms.
 - Each form meets every topic's count exactly, with no other items and none twice.
 - Each bundle is whole, side by side and in order, or absent. Items that must never meet don't.
 - No item is on more forms than allowed, and no two forms share more items than allowed.
-
-It's also proved that the rule that `Blocked` names has the highest count in its `blames`.
+- Each question is in the section that counts its topic, and each section is in one piece.
+- A pinned section keeps its position among those that ask for anything, and pinned items and their
+  bundles are at the start or end of their section.
 
 **Only tested:**
 - That the search finds forms when they exist, and says `:impossible` only when they don't. Thousands
-  of small requests are compared with a model that tries every combination.
-- That blame is counted against the right rules.
-- That each item is in its own section, that pinned sections and items stay in place, and that the
-  shuffle is fair.
-- That `locate` finds every choice that's on a form, that mistakes are refused, and the JSON.
+  of small requests, with sections and pins, are compared with a model that tries every combination.
+  Hundreds of larger ones are built around forms that are known to exist.
+- That blame goes to the right rules. A model works it out again at each dead end of small requests.
+  For a shortage that counting finds, there are only examples.
+- That items with the same pin keep the bank's order.
+- That the shuffle is fair, and is unrelated from one form or seed to the next.
+- That mistakes are refused, the words of each failure, and the JSON.
