@@ -104,11 +104,7 @@ pub spec fn may_precede(bank: Bank, item: Size, next: Size) -> Bool {
 
 // An item is pinned by its own pin, or by that of any item in its bundle.
 pub spec fn is_pinned(bank: Bank, item: Size, pin: Pin) -> Bool {
-  bank.items.get(item)?.pin == pin or is_in_pinned(bank, bank.bundles, item, pin)
-}
-
-pub spec fn is_in_pinned(bank: Bank, bundles: [List<Size>], item: Size, pin: Pin) -> Bool {
-  any bundle in bundles {
+  bank.items.get(item)?.pin == pin or any bundle in bank.bundles {
     bundle.has(item) and any mate in bundle { bank.items.get(mate)?.pin == pin }
   }
 }
@@ -135,12 +131,7 @@ fn mark_pinned(bank: Bank, pin: Pin) -> List<Bool> {
   claim are_pin_marks(bank, pin, result)
 
   var marked = bank.items.map(item => item.pin == pin)
-  for done, bundle in bank.bundles {
-    invariant every item in 0..marked.size {
-      marked[item]
-        == (bank.items.get(item)?.pin == pin or is_in_pinned(bank, bank.bundles[..done], item, pin))
-    }
-
+  for bundle in bank.bundles {
     if bundle.any(mate => bank.items.get(mate)?.pin == pin) { mark_all(edit marked, bundle) }
   }
 

@@ -101,6 +101,7 @@ pub fn choose_units(
   search.draft.forms()
 }
 
+// Whether these are the counts as the latest dead end left them.
 spec fn is_latest_tally(blames: [Int]) -> Bool {
   last Search.advance(stuck) returned _ and stuck.blames == blames
 }
