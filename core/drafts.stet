@@ -21,7 +21,8 @@ pub type Draft {
   pub readonly is_decided: List<Bool>,
   // For each never_together rule, whether the form has one of its items.
   is_group_used: List<Bool>,
-  // For each finished form, how many items the two have in common.
+  // For each finished form, how many items the two have in common. That's only counted under a
+  // limit on overlap, since it makes each form take longer than the last.
   shared: List<Size>,
   // For each topic, how many scarce items it can take and still leave enough for the later forms.
   spare: List<i128>,
@@ -179,7 +180,10 @@ fn Draft.count_unit(edit self, plan: Plan, number: Size, change: Int) {
   unit = plan.units[number]
   for amount in unit.amounts { @needs[amount.topic] -= change * amount.count }
   for group in unit.groups { @is_group_used[group] = change > 0 }
-  for form in @holders[number] { @shared[form] += change * unit.items.size }
+  if plan.max_shared is not none {
+    for form in @holders[number] { @shared[form] += change * unit.items.size }
+  }
+
   if @is_scarce(plan, number) {
     for amount in unit.amounts { @spare[amount.topic] -= change * amount.count }
   }
