@@ -9,11 +9,6 @@ import /tests/requests { Request, random_request }
 // A dead end in the user's terms, which are ids.
 data Scene { finished: List<List<Text>>, open: List<Text> }
 
-fn Request.quota(self, topic: Str) -> Int {
-  quotas = @blueprint.sections.flat_map(section => section.quotas)
-  quotas.first_where(quota => quota.topic == topic)?.count else 0
-}
-
 fn Scene.uses(self, id: Text) -> Int { (@finished + [@open]).count(form => form.has(id)) }
 
 // The item of the bundle that has the lowest limit on reuse, and that limit.

@@ -22,6 +22,16 @@ pub fn Request.bundle_of(self, id: Text) -> List<Text> {
   if @bundles.first_where(bundle => bundle.has(id)) is some(found) { copy found } else { [id] }
 }
 
+pub fn Request.quota(self, topic: Str) -> Int {
+  quotas = @blueprint.sections.flat_map(section => section.quotas)
+  quotas.first_where(quota => quota.topic == topic)?.count else 0
+}
+
+pub fn Request.has_room_for(self, bundle: [Text]) -> Bool {
+  topics = bundle.map(id => @item(id).topic)
+  topics.all(topic => topics.count(each => each == topic) <= @quota(topic))
+}
+
 // A request that's small enough to try every combination of. It's often impossible.
 pub fn random_request(edit rng: Rng) -> Request {
   topics: [Str] = ["maps", "maps", "maps", "coins", "coins", "coins", "other"]
