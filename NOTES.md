@@ -9,8 +9,8 @@
 - **What is "blocked it most"?** Here, each time the search can't fill a topic, every item or bundle
   that is barred from the topic counts once against the first rule found to bar it. The rule with
   the highest count is named. Where counting alone rules a request out, a topic with too few items
-  counts once, and a limit on reuse counts once for each item or bundle that it holds back in each
-  topic that's short.
+  counts once. In a topic with too few uses, each item or bundle that can't be on every form counts
+  once, against the rule that allows it on the fewest.
 - **What is a pinned section's position, if another section asks for nothing?** Here the empty one
   isn't on the form, so positions are counted among the sections that a respondent sees.
 
@@ -37,7 +37,9 @@
 - Without `max_shared`, two forms may have the same items, though the least used are taken first.
 - Asking for no forms returns an empty list, and a blueprint with no counts gives empty forms.
 - A request that counting alone rules out is `:impossible` without a search. A topic that has too few
-  items is then named ahead of a limit on reuse, and that ahead of the limit on overlap.
+  items is then named ahead of one with too few uses, and that ahead of too much overlap in all.
+  Counting knows that a bundle which doesn't fit the counts has no uses, and that one larger than
+  `max_shared` has one.
 - Each dead end that the search goes on from uses one of `max_backtracks`, even if it starts again
   from several forms back.
 - Of two rules that blocked a search equally often, the same one is always named.

@@ -4,7 +4,7 @@
 pub type Rule =
   // The count for this topic, which is more than the bank has.
   | quota(Text)
-  // The bundle with these ids, which was too large for what a form still needed.
+  // The bundle with these ids, which was too large for a form, or for what it still needed.
   | bundle(List<Text>)
   | never_together(List<Text>)
   // The blueprint's limit on reuse.

@@ -24,7 +24,7 @@ pub data Unit {
   fit_rule: Size,
   // The never_together rules that name one of its items.
   groups: List<Size>,
-  // The tightest limit on any of its items.
+  // The most forms that it can be on, and the rule that says so.
   limit: Limit?,
 }
 
@@ -118,8 +118,29 @@ fn Plan.add_unit(edit self, bank: Bank, facts: [ItemFacts], items: [Size], fit_r
 
   for topic in asked { @topics[topic].pool.push(@units.size) }
   groups = items.flat_map(item => facts[item].groups)
-  limit = items.filter_map(item => facts[item].limit).min_by(each => each.max_uses)
+  limit = @limit_on(facts, items, amounts, fit_rule)
   @units.push(Unit { items, section, amounts, fit_rule, groups, limit })
+}
+
+// A unit's size can limit it as well as its items do. The counting relies on each unit for all the
+// uses that this allows.
+fn Plan.limit_on(
+  self,
+  facts: [ItemFacts],
+  items: [Size],
+  amounts: [Amount],
+  fit_rule: Size,
+) -> Limit? {
+  if amounts.any(amount => amount.count > @topics[amount.topic].count) {
+    return Limit { max_uses: 0, rule: fit_rule }
+  }
+
+  var limits = items.filter_map(item => facts[item].limit)
+  if @max_shared is some(max_shared) and items.size > max_shared {
+    limits.push(Limit { max_uses: 1, rule: max_shared_rule })
+  }
+
+  limits.min_by(each => each.max_uses)
 }
 
 // How many items of an asked topic the bank has.

@@ -11,9 +11,16 @@ data Scene { finished: List<List<Text>>, open: List<Text> }
 
 fn Scene.uses(self, id: Text) -> Int { (@finished + [@open]).count(form => form.has(id)) }
 
-// The item of the bundle that has the lowest limit on reuse, and that limit.
-fn Request.tightest(self, bundle: [Text]) -> (Text, Size)? {
-  limits = bundle.filter_map(id => (id, try (@item(id).max_uses else @blueprint.max_uses)))
+// The rule that allows the bundle on the fewest forms, and how many that is.
+fn Request.tightest(self, bundle: [Text]) -> (Rule, Size)? {
+  var limits = List<(Rule, Size)>()
+  if not @has_room_for(bundle) { limits.push((:bundle(bundle), 0)) }
+  for id in bundle {
+    rule: Rule = if @item(id).max_uses is none { :max_uses } else { :item_max_uses(id) }
+    limits.push((rule, @item(id).max_uses else @blueprint.max_uses else continue))
+  }
+
+  if @blueprint.max_shared is some(most) and bundle.size > most { limits.push((:max_shared, 1)) }
   limits.min_by(each => each.1)
 }
 
@@ -51,10 +58,8 @@ fn Request.barred_by(self, scene: Scene, bundle: [Text]) -> Rule? {
     }
   }
 
-  if @tightest(bundle) is some((id, limit)) {
-    if scene.uses(id) >= limit or @starves_later_forms(scene, bundle) {
-      return if @item(id).max_uses is none { :max_uses } else { :item_max_uses(id) }
-    }
+  if @tightest(bundle) is some((rule, limit)) {
+    if scene.uses(bundle[0]) >= limit or @starves_later_forms(scene, bundle) { return rule }
   }
 
   max_shared = try @blueprint.max_shared

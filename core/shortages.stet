@@ -57,13 +57,27 @@ pub fn least_share_rate(plan: Plan, topic: Size, form_count: Size) -> F64 {
 fn forms_to_count(form_count: Size) -> i128 { min(form_count, 1 << 32) }
 
 // An item that's on u forms is shared by u * (u - 1) ordered pairs of them. Returns the smallest
-// total of that for a topic, which comes of using its items evenly. It has to have enough items.
+// total of that for a topic, which comes of using its items as evenly as their limits allow. They
+// have to have enough uses between them.
 fn least_sharing(plan: Plan, topic: Size, forms: i128) -> i128 {
-  all_uses = forms * plan.topics[topic].count
-  if all_uses == 0 { return 0 }
+  var places = forms * plan.topics[topic].count
+  if places == 0 { return 0 }
 
-  supply = plan.supply_of(topic)
-  uses = all_uses / supply
-  items_used_once_more = all_uses % supply
-  supply * uses * (uses - 1) + items_used_once_more * 2 * uses
+  limited = plan.topics[topic].pool.filter_map(number => {
+    unit = plan.units[number]
+    (i128(try unit.limit?.max_uses), unit.amount_of(topic))
+  })
+
+  // An item whose limit is below an even share is used up, and the others share what's left.
+  var supply = plan.supply_of(topic), total: i128 = 0
+  for (max_uses, amount) in limited.sorted() {
+    if max_uses * supply >= places { break }
+    total += max_uses * (max_uses - 1) * amount
+    places -= max_uses * amount
+    supply -= amount
+  }
+
+  uses = places / supply
+  items_used_once_more = places % supply
+  total + supply * uses * (uses - 1) + items_used_once_more * 2 * uses
 }
