@@ -5,6 +5,20 @@ pub fn items_on(topic: Str, count: Size) -> List<Item> {
   List.filled_by(count, at => Item { id: "{topic}{at}", topic })
 }
 
+// Makes a bank on maps that has so many bundles of each size. A bundle of one is a single item.
+pub fn bundled_bank(sizes_and_counts: [(Size, Size)]) -> Bank {
+  var items = List<Item>(), bundles = List<List<Text>>()
+  for (size, count) in sizes_and_counts {
+    for _ in 0..count {
+      ids: List<Text> = List.filled_by(size, at => "maps{items.size + at}")
+      items.extend(ids.map(id => Item { id, topic: "maps" }))
+      if size > 1 { bundles.push(ids) }
+    }
+  }
+
+  Bank.new(items, bundles)
+}
+
 // Makes a blueprint with one section.
 pub fn asking(
   counts: [(Str, Size)],
