@@ -6,6 +6,7 @@
 import random { Rng }
 import ./blame { Blocked, blocked_by }
 import ./drafts { Draft }
+import ./fills { put_fill_first }
 import ./plans { Plan }
 import ./retries { Retries }
 import ./shortages { find_shortage, least_share_rate }
@@ -165,7 +166,14 @@ fn Search.turn_to(edit self, plan: Plan, topic: Size, edit rng: Rng) {
 
   var candidates = copy plan.topics[topic].pool
   rng.shuffle(edit candidates)
-  if @strategy == :least_used { candidates.sort_by_int(unit => @draft.uses(unit)) }
+  if @strategy == :least_used {
+    candidates.sort_by_int(unit => @draft.uses(unit))
+    put_fill_first(edit candidates, @draft.needs[topic], unit => {
+      is_open = not @draft.is_decided[unit] and @draft.obstacle(plan, unit) is none
+      if is_open { plan.units[unit].amount_of(topic) } else { 0 }
+    })
+  }
+
   @candidates = candidates
   @turn = turn
 }
