@@ -35,7 +35,7 @@
 - Items with the same pin are asked in the bank's order. A bundle, which keeps its own order, goes
   where its first pinned item would.
 - Without `max_shared`, two forms may have the same items. The least used are taken first, unless
-  that would leave a gap that no bundle fills.
+  that would leave a gap that no bundle fills, or attempts that had them have failed.
 - Asking for no forms returns an empty list, and a blueprint with no counts gives empty forms.
 - A request that counting alone rules out is `:impossible` without a search. A topic that has too few
   items is then named ahead of one with too few uses, and that ahead of too much overlap in all.

@@ -50,8 +50,13 @@ pub fn Draft.is_complete(self) -> Bool { @finished.size == @form_count }
 pub fn Draft.finished_count(self) -> Size { @finished.size }
 
 // The units of each finished form.
-pub fn Draft.forms(self) -> List<List<Size>> {
-  @finished.map(form => form.filter(each => each.is_taken).map(each => each.unit))
+pub fn Draft.forms(self) -> List<List<Size>> { @finished.map(form => taken_units(form)) }
+
+// The units that the open form has so far.
+pub fn Draft.open_form(self) -> List<Size> { taken_units(@decisions) }
+
+fn taken_units(decisions: [Decision]) -> List<Size> {
+  decisions.filter(each => each.is_taken).map(each => each.unit)
 }
 
 // The number of finished forms that have the unit.

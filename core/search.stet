@@ -9,6 +9,7 @@ import ./drafts { Draft }
 import ./fills { put_fill_first }
 import ./plans { Plan }
 import ./retries { Retries }
+import ./setbacks { Setbacks }
 import ./shortages { find_shortage, least_share_rate }
 
 // Taking the least used units spreads the forms over the whole bank, which suits a limit on reuse.
@@ -26,6 +27,7 @@ type Search {
   blames: List<Int>,
   // For each topic, how often it couldn't be filled.
   dead_ends: List<Int>,
+  setbacks: Setbacks,
   // The order in which a form's topics are filled.
   topic_order: List<Size>,
   // For each topic, how much each of its items adds to the overlap of two forms, at best.
@@ -122,6 +124,7 @@ fn Search.new(plan: Plan, form_count: Size) -> Search {
     draft: Draft.new(plan, form_count),
     blames: List.filled(plan.rules.size, 0),
     dead_ends: List.filled(topics.size, 0),
+    setbacks: Setbacks.new(plan.units.size),
     share_rates: topics.map(topic => least_share_rate(plan, topic, form_count)),
     topic_order: topics,
   }
@@ -147,7 +150,11 @@ fn Search.advance(edit self, plan: Plan, edit rng: Rng) -> Bool {
 
 // Starts again from a few forms back, with the topics that have been hardest to fill going first.
 fn Search.retry(edit self, plan: Plan, forms_to_discard: Size) {
+  @setbacks.add(@draft.finished_count(), @draft.open_form())
   @draft.discard_forms(plan, forms_to_discard)
+
+  // If the fault lay in the discarded forms, these setbacks would only make the reuse uneven.
+  if forms_to_discard > 0 { @setbacks.forget_from(@draft.finished_count()) }
   @topic_order.sort_by_int(topic => -@dead_ends[topic])
   @turn = none
 }
@@ -167,7 +174,7 @@ fn Search.turn_to(edit self, plan: Plan, topic: Size, edit rng: Rng) {
   var candidates = copy plan.topics[topic].pool
   rng.shuffle(edit candidates)
   if @strategy == :least_used {
-    candidates.sort_by_int(unit => @draft.uses(unit))
+    candidates.sort_by_int(unit => @draft.uses(unit) + @setbacks.of(unit))
     put_fill_first(edit candidates, @draft.needs[topic], unit => {
       is_open = not @draft.is_decided[unit] and @draft.obstacle(plan, unit) is none
       if is_open { plan.units[unit].amount_of(topic) } else { 0 }

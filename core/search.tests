@@ -75,12 +75,8 @@ fn Request.ids_in(self, plan: Plan, units: [Size]) -> List<Text> {
 }
 
 fn Search.scene(self, request: Request, plan: Plan) -> Scene {
-  // A draft only lists the forms that it has finished.
-  var draft = copy @draft
-  draft.finish_form(plan)
-  var finished = draft.forms().map(units => request.ids_in(plan, units))
-  open = finished.pop() else panic("a form was just finished")
-  Scene { finished, open }
+  finished = @draft.forms().map(units => request.ids_in(plan, units))
+  Scene { finished, open: request.ids_in(plan, @draft.open_form()) }
 }
 
 fn Search.expected_blame(self, request: Request, plan: Plan) -> List<Rule> {

@@ -1,7 +1,7 @@
 // Requests with little room to spare, which plain backtracking gives up on.
 
 import variedforms { Bank, Item, draw }
-import ./helpers { asking, blockage, items_on }
+import ./helpers { asking, blockage, bundled_bank, items_on }
 
 test "a bank is used up exactly, although many of its items are enemies" {
   groups: List<List<Text>> = List.filled_by(59, at => ["maps{at}", "maps{at + 1}"])
@@ -46,4 +46,11 @@ test "a loose limit on overlap doesn't get in the way of a tight limit on reuse"
   forms =
     draw(bank, asking([("maps", 10)], max_uses: 21, max_shared: 5), 600, 1, max_backtracks: 500)
   expect forms.size == 600
+}
+
+// If setbacks outlasted the forms that caused them, some items would be left over at the end.
+test "a bank is used up exactly, although the search has to discard forms on the way" {
+  bank = bundled_bank([(3, 10), (1, 70)])
+  blueprint = asking([("maps", 10)], max_uses: 4, max_shared: 3)
+  expect draw(bank, blueprint, 40, seed: each(0..20)).size == 40
 }
