@@ -3,6 +3,7 @@
 
 import random
 import ./blame { Rule }
+import /tests/helpers { asking, bundled_bank }
 import /tests/model { is_possible }
 import /tests/requests { Request, random_request }
 
@@ -160,4 +161,17 @@ test "starting again, from however far back, never loses an answer" {
   }
 
   expect exhausted > 100
+}
+
+// Each bank is small enough that a strategy which looks at only some of a topic sees all of it.
+test "no strategy leaves a gap that other bundles would have filled" {
+  var rng = random.new(1)
+  strategy = each(Strategy.all)
+  for _ in 0..300 {
+    sizes: List<Size> = List.filled_by(8, _ => rng.between(1, 4))
+    count: Size = sizes[..rng.between(1, 5)].sum()
+    plan = Plan.new(bundled_bank(sizes.map(size => (size, 1))), asking([("maps", count)]))
+    var search = Search { ..Search.new(plan, 5), strategy }
+    expect search.advance(plan, edit rng)
+  }
 }
