@@ -224,7 +224,9 @@ fn Search.next_unit(edit self, plan: Plan, topic: Size) -> Size? {
 
   if @strategy == :least_used { return open[0] }
   expected = @expected_overlap(plan, topic)
-  open.min_by(unit => @draft.crowding(plan, unit, expected))
+  open.sort_by(unit => @draft.crowding(plan, unit, expected))
+  put_fill_first(edit open, need, unit => plan.units[unit].amount_of(topic))
+  open[0]
 }
 
 // Whether each barred candidate has been counted once against the rule that bars it, on top of the
