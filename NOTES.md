@@ -10,9 +10,15 @@
   that is barred from the topic counts once against the first rule found to bar it. The rule with
   the highest count is named. Where counting alone rules a request out, a topic with too few items
   counts once. In a topic with too few uses, each item or bundle that can't be on every form counts
-  once, against the rule that allows it on the fewest.
+  once, against the rule that allows it on the fewest. So a retired item's limit can be named although
+  lifting it wouldn't be enough. The alternative is to leave out what can never be drawn.
 - **What is a pinned section's position, if another section asks for nothing?** Here the empty one
   isn't on the form, so positions are counted among the sections that a respondent sees.
+- **Must the forms all differ?** Here only `max_shared` makes them. Without it, ten forms of 3 items
+  from 6 have about two repeats, although 20 different ones exist. The alternative is to avoid a
+  repeat while there's another choice.
+- **Is the bound on backtracking for the whole draw, or for each form?** Here it's for the whole draw,
+  so an easy request for 100,000 forms can use up the default.
 
 ## Rules that must always hold
 1. Every form has exactly the number of items that I asked for in each topic, and no item twice.

@@ -59,6 +59,9 @@ Items, blueprints, forms, questions and keys can all be written and read as JSON
 a changed bank or a later version of this package may draw other forms from the same seed. The
 shuffle isn't cryptographic, so use a seed that respondents can't guess.
 
+A key gives a choice by its position, so don't reorder an item's choices while its forms are in use.
+Read items and blueprints with `json.decode_strict`, since `json.decode` skips a misspelled limit.
+
 ## When it fails
 A mistake, such as an unknown id or a topic that's counted twice, fails with a `BankError` or a
 `BlueprintError`. A search that finds no forms fails with `Blocked`, and never returns just some.
@@ -66,7 +69,8 @@ A mistake, such as an unknown id or a topic that's counted twice, fails with a `
 - `blocked.outcome` is `:impossible` if no such forms exist. It's `:gave_up` if the search took back
   `max_backtracks` choices (100,000 unless you pass another number) without settling that. A request
   that's very near the limit of what's possible can end this way, and a looser rule, another seed or
-  more backtracks may get past it.
+  more backtracks may get past it. All the forms share those backtracks, so for tens of thousands of
+  forms with bundles or items that must never meet, allow several for each form.
 
 From a bank of 10,000 items with every kind of rule, 1,000 forms of 100 questions take about 0.3 s, and
 10,000 forms take about 8 s. With `max_shared`, the time grows with the square of the number of forms.
@@ -101,9 +105,10 @@ ever broke one of these, `draw` would panic and return no forms.
 **Only tested:**
 - That the search finds forms when they exist, and says `:impossible` only when they don't. Thousands
   of small requests, with sections and pins, are compared with a model that tries every combination.
-  Hundreds of larger ones are built around forms that are known to exist.
+  Hundreds of larger ones are built around forms that are known to exist, and a few of the tightest
+  are given up on.
 - That blame goes to the right rules. A model works it out again at each dead end of small requests.
-  For a shortage that counting finds, there are only examples.
+  Another model checks when counting finds a shortage, but the blame for one has only examples.
 - That items with the same pin keep the bank's order.
 - That the shuffle is fair, and is unrelated from one form or seed to the next.
 - That mistakes are refused, the words of each failure, and the JSON.
