@@ -1,0 +1,70 @@
+// Topics whose count can't be made up from the items and bundles that aren't retired.
+
+import variedforms { Bank, Blueprint, Item, Rule, draw }
+import ./helpers { asking, blockage, ids_of, items_on }
+
+// Expects that these rules are blamed, in this order and once each, without any search.
+fn expect_impossible(bank: Bank, blueprint: Blueprint, count: Size, rules: [Rule]) {
+  blocked = blockage(bank, blueprint, count, max_backtracks: 0) else panic("it found forms")
+  expect blocked.outcome == :impossible and blocked.rule == rules[0]
+  expect blocked.blames.map(blame => (blame.rule, blame.times)) == rules.map(rule => (rule, 1))
+}
+
+fn thirty_pairs_and(singles: [Item]) -> Bank {
+  pairs: List<List<Text>> = List.filled_by(30, at => ["maps{2 * at}", "maps{2 * at + 1}"])
+  Bank.new(items_on("maps", 60) + singles, pairs)
+}
+
+fn retiring(take items: List<Item>, ids: [Text]) -> List<Item> {
+  for edit item in items {
+    if ids.has(item.id) { item.max_uses = 0 }
+  }
+
+  items
+}
+
+test "pairs can't make up an odd count" {
+  expect_impossible(thirty_pairs_and([]), asking([("maps", 11)]), 3, [:quota("maps")])
+}
+
+test "they can with one single item, unless it's retired" {
+  single = Item { id: "single", topic: "maps" }
+  forms = draw(thirty_pairs_and([single]), asking([("maps", 11)]), 3, seed: each(0..20))
+  expect Set.of(forms.map(form => form.items.sorted())).size == 3
+  expect forms.all(form => ids_of(form).has("single"))
+
+  bank = thirty_pairs_and([Item { ..single, max_uses: 0 }])
+  expect_impossible(bank, asking([("maps", 11)]), 3, [:quota("maps"), :item_max_uses("single")])
+}
+
+test "a topic that retired items leave too small is named, and they follow it" {
+  retired: List<Text> = List.filled_by(5, at => "maps{at}")
+  bank = Bank.new(retiring(items_on("maps", 12), retired))
+  var rules: List<Rule> = [:quota("maps")]
+  for id in retired { rules.push(:item_max_uses(id)) }
+  expect_impossible(bank, asking([("maps", 10)]), 5, rules)
+  expect draw(bank, asking([("maps", 10)]), 0, seed: 1).is_empty()
+}
+
+test "a topic whose bundles are all too large is named" {
+  bank = Bank.new(items_on("maps", 3), [["maps0", "maps1", "maps2"]])
+  expect_impossible(bank, asking([("maps", 2)]), 1, [:quota("maps")])
+}
+
+test "each retired item of a bundle counts once, whichever topics it's in and keeps short" {
+  items = items_on("maps", 1) + items_on("coins", 1) + items_on("other", 1) + items_on("flags", 2)
+  bank = Bank.new(retiring(items, ["maps0", "other0", "flags0"]), [["maps0", "coins0", "other0"]])
+  expect_impossible(bank, asking([("maps", 1), ("coins", 1), ("flags", 1)], max_uses: 1), 2, [
+    :quota("maps"),
+    :quota("coins"),
+    :item_max_uses("maps0"),
+    :item_max_uses("other0"),
+  ])
+}
+
+test "a blueprint that allows no uses doesn't retire its items" {
+  bank = Bank.new(items_on("maps", 5))
+  expect blockage(bank, asking([("maps", 3)], max_uses: 0), 1) is some(blocked)
+    and blocked.outcome == :impossible
+    and blocked.blames.map(blame => (blame.rule, blame.times)) == [(:max_uses, 5)]
+}
