@@ -1,7 +1,9 @@
 // Topics whose count can't be made up from the items and bundles that aren't retired.
 
+import random
 import variedforms { Bank, Blueprint, Item, Rule, draw }
 import ./helpers { asking, blockage, ids_of, items_on }
+import ./requests { Request, lumpy_request, random_request }
 
 // Expects that these rules are blamed, in this order and once each, without any search.
 fn expect_impossible(bank: Bank, blueprint: Blueprint, count: Size, rules: [Rule]) {
@@ -67,4 +69,38 @@ test "a blueprint that allows no uses doesn't retire its items" {
   expect blockage(bank, asking([("maps", 3)], max_uses: 0), 1) is some(blocked)
     and blocked.outcome == :impossible
     and blocked.blames.map(blame => (blame.rule, blame.times)) == [(:max_uses, 5)]
+}
+
+// Works out the blame from the request alone. Returns whether any count can't be made up.
+fn check_counts(request: Request) -> Bool {
+  quotas = request.blueprint.sections.flat_map(section => section.quotas)
+  short = quotas.filter(quota => not request.can_make_up(quota)).map(quota => quota.topic)
+  if short.is_empty() {
+    if blockage(request.bank(), request.blueprint, request.count, 0) is some(blocked) {
+      expect not blocked.blames.any(blame => blame.rule is :quota(_))
+    }
+
+    return false
+  }
+
+  var rules = short.map(topic => Rule.quota(topic))
+  for item in request.items {
+    is_missed = request.bundle_of(item.id).any(id => short.has(request.item(id).topic))
+    if item.max_uses == 0 and is_missed { rules.push(:item_max_uses(item.id)) }
+  }
+
+  expect_impossible(request.bank(), request.blueprint, request.count, rules)
+  true
+}
+
+test "a count is blamed exactly when it can't be made up, and then only retired items are too" {
+  set_time_limit(120s)
+  is_lumpy = each(false, true)
+  var rng = random.new(1), short = 0
+  for _ in 0..2000 {
+    request = if is_lumpy { lumpy_request(edit rng) } else { random_request(edit rng) }
+    if check_counts(request) { short += 1 }
+  }
+
+  expect 400 < short < 1600
 }

@@ -32,6 +32,23 @@ pub fn Request.has_room_for(self, bundle: [Text]) -> Bool {
   topics.all(topic => topics.count(each => each == topic) <= @quota(topic))
 }
 
+pub fn Request.retired_in(self, bundle: [Text]) -> List<Text> {
+  bundle.filter(id => @item(id).max_uses == 0)
+}
+
+// Whether some choice of the bundles that have no retired item adds up to the topic's count.
+pub fn Request.can_make_up(self, quota: Quota) -> Bool {
+  var totals = Set.of([0])
+  for item in @items {
+    bundle = @bundle_of(item.id)
+    if bundle[0] != item.id or not @retired_in(bundle).is_empty() { continue }
+    size = bundle.count(id => @item(id).topic == quota.topic)
+    totals.extend(totals.map(total => total + size))
+  }
+
+  totals.has(quota.count)
+}
+
 // A request that's small enough to try every combination of. It's often impossible.
 pub fn random_request(edit rng: Rng) -> Request {
   topics: [Str] = ["maps", "maps", "maps", "coins", "coins", "coins", "other"]
@@ -59,6 +76,26 @@ pub fn roomy_request(edit rng: Rng) -> Request {
   for topic in topics { quotas.push(Quota { topic, count: rng.below(5) }) }
   blueprint = Blueprint { sections: random_sections(quotas, rng.between(2, 6), edit rng) }
   with_random_rules(items, blueprint, 3, edit rng)
+}
+
+// A request whose items are mostly in bundles, of any size and on any topics, and often retired.
+pub fn lumpy_request(edit rng: Rng) -> Request {
+  topics: [Str] = ["maps", "maps", "maps", "coins", "coins", "other"]
+  var items = random_items(rng.between(10, 30), topics, edit rng)
+  for edit item in items {
+    if rng.chance(0.05) { item.max_uses = 0 }
+  }
+
+  var loose = items.map(item => item.id), bundles = List<List<Text>>()
+  while loose.size > 1 { bundles.push(loose.split_off(max(loose.size - rng.between(2, 6), 0))) }
+  quotas: List<Quota> = [
+    Quota { topic: "maps", count: rng.below(9) },
+    Quota { topic: "coins", count: rng.below(6) },
+  ]
+
+  sections = [Section { name: "All", quotas }]
+  blueprint = Blueprint { sections, max_uses: maybe_below(3, edit rng) }
+  Request { items, bundles, groups: [], blueprint, count: rng.between(1, 4) }
 }
 
 fn maybe_below(limit: Int, edit rng: Rng) -> Size? {
