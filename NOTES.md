@@ -8,10 +8,8 @@
   refused as a mistake.
 - **What is "blocked it most"?** Here, each time the search can't fill a topic, every item or bundle
   that is barred from the topic counts once against the first rule found to bar it. The rule with
-  the highest count is named. Where counting alone rules a request out, a topic with too few items
-  counts once. In a topic with too few uses, each item or bundle that can't be on every form counts
-  once, against the rule that allows it on the fewest. So a retired item's limit can be named although
-  lifting it wouldn't be enough. The alternative is to leave out what can never be drawn.
+  the highest count is named. In a topic with too few uses, each item or bundle that can't be on
+  every form counts once, against the rule that allows it on the fewest.
 - **What is a pinned section's position, if another section asks for nothing?** Here the empty one
   isn't on the form, so positions are counted among the sections that a respondent sees.
 - **Must the forms all differ?** Here only `max_shared` makes them. Without it, ten forms of 3 items
@@ -36,17 +34,21 @@
 - A topic may be counted in only one section, and sections have different names.
 - An item may be in any number of never_together groups, but in only one bundle. A bundle that has
   two items of one group, or is pinned both first and last, is refused.
-- A bundle is limited by the lowest `max_uses` of its items. An item with a `max_uses` of 0 is never
-  drawn.
+- A bundle is limited by the lowest `max_uses` of its items. An item whose own `max_uses` is 0 is
+  retired, and is never drawn. A blueprint's `max_uses` of 0 retires nothing, and is blamed itself.
 - Items with the same pin are asked in the bank's order. A bundle, which keeps its own order, goes
   where its first pinned item would.
 - Without `max_shared`, two forms may have the same items. The least used are taken first, unless
   that would leave a gap that no bundle fills, or attempts that had them have failed.
 - Asking for no forms returns an empty list, and a blueprint with no counts gives empty forms.
-- A request that counting alone rules out is `:impossible` without a search. A topic that has too few
-  items is then named ahead of one with too few uses, and that ahead of too much overlap in all.
-  Counting knows that a bundle which doesn't fit the counts has no uses, and that one larger than
-  `max_shared` has one.
+- A request that counting alone rules out is `:impossible` without a search. A count that can't be
+  made up is then named ahead of a topic with too few uses, and that ahead of too much overlap in all.
+  In counting uses, a bundle which doesn't fit the counts has none, and one larger than `max_shared`
+  has one.
+- A count can't be made up if no choice of items and bundles adds up to it, once retired items and
+  their bundles are left out. That looks at each topic alone, and a bundle counts for the items that it
+  has there. Each such count is blamed once. After those, each retired item that kept anything out of
+  such a topic is blamed once, whatever its own topic is, and nothing else is.
 - Each dead end that the search goes on from uses one of `max_backtracks`, even if it starts again
   from several forms back.
 - Of two rules that blocked a search equally often, the same one is always named.

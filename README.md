@@ -66,6 +66,9 @@ Read items and blueprints with `json.decode_strict`, since `json.decode` skips a
 A mistake, such as an unknown id or a topic that's counted twice, fails with a `BankError` or a
 `BlueprintError`. A search that finds no forms fails with `Blocked`, and never returns just some.
 - `blocked.rule` is the rule that blocked it most, and `blocked.blames` ranks all that did.
+- If no choice of a topic's items and bundles adds up to its count, the request is `:impossible`
+  whatever `max_backtracks` is, and that count is named. Retired items, whose own `max_uses` is 0, are
+  left out with their bundles, and their limits are listed after the counts.
 - `blocked.outcome` is `:impossible` if no such forms exist. It's `:gave_up` if the search took back
   `max_backtracks` choices (100,000 unless you pass another number) without settling that. A request
   that's very near the limit of what's possible can end this way, and a looser rule, another seed or
@@ -108,7 +111,8 @@ ever broke one of these, `draw` would panic and return no forms.
   Hundreds of larger ones are built around forms that are known to exist, and a few of the tightest
   are given up on.
 - That blame goes to the right rules. A model works it out again at each dead end of small requests.
-  Another model checks when counting finds a shortage, but the blame for one has only examples.
+  Others check when counting finds a shortage, and the blame for a count that can't be made up. The
+  blame for any other shortage has only examples.
 - That items with the same pin keep the bank's order.
 - That the shuffle is fair, and is unrelated from one form or seed to the next.
 - That mistakes are refused, the words of each failure, and the JSON.

@@ -2,7 +2,7 @@
 
 // A rule as the user gave it, so that each is one thing that they could loosen.
 pub type Rule =
-  // The count for this topic, which is more than the bank has.
+  // The count for this topic, which the items and bundles that aren't retired can't add up to.
   | quota(Text)
   // The bundle with these ids, which was too large for a form, or for what it still needed.
   | bundle(List<Text>)

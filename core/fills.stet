@@ -10,6 +10,15 @@ pub fn put_fill_first(edit units: List<Size>, need: Size, amount_of: fn(Size) ->
   }
 }
 
+// Whether some of the amounts add up to `need`.
+pub fn can_fill(amounts: [Size], need: Size) -> Bool {
+  // A need can be far too large for the table that earliest_fill makes.
+  if amounts.sum() < need { return false }
+  need == 0
+    or fills_in_order(amounts, need, amount => amount)
+    or not earliest_fill(amounts, need).is_empty()
+}
+
 fn fills_in_order(units: [Size], need: Size, amount_of: fn(Size) -> Size) -> Bool {
   var left = need
   for unit in units {

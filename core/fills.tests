@@ -15,10 +15,10 @@ test "the order stays if it leaves no gap, or if every order does" {
   expect reordered([2, 0, 2, 2], 5) == [0, 1, 2, 3]
 }
 
-fn can_fill(amounts: [Size], need: Int) -> Bool {
+fn has_fill(amounts: [Size], need: Int) -> Bool {
   if need == 0 { return true }
   amount = amounts.first() else return false
-  can_fill(amounts[1..], need - amount) or can_fill(amounts[1..], need)
+  has_fill(amounts[1..], need - amount) or has_fill(amounts[1..], need)
 }
 
 type Small = Int where 0 <= it <= 7
@@ -28,9 +28,10 @@ test "a fill is found whenever there is one, and no unit is lost" (given: List<S
   need: Size = each(1..15)
   units = reordered(amounts, need)
   expect units.sorted() == List<Size>.filled_by(amounts.size, at => at)
-  expect fills_in_order(units, need, unit => amounts[unit]) == can_fill(amounts, need)
+  expect fills_in_order(units, need, unit => amounts[unit]) == has_fill(amounts, need)
+  expect can_fill(amounts, need) == has_fill(amounts, need)
 
   fill = earliest_fill(amounts, need)
   last = fill.last() else return
-  expect fill.sum(at => amounts[at]) == need and not can_fill(amounts[..last], need)
+  expect fill.sum(at => amounts[at]) == need and not has_fill(amounts[..last], need)
 }

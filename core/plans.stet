@@ -26,6 +26,8 @@ pub data Unit {
   groups: List<Size>,
   // The most forms that it can be on, and the rule that says so.
   limit: Limit?,
+  // The limits of its retired items, which are those whose own max_uses is 0.
+  retired: List<Size>,
 }
 
 pub data Amount { topic: Size, count: Size }
@@ -42,6 +44,7 @@ pub fn Plan.new(bank: Bank, blueprint: Blueprint) -> Plan fails BlueprintError {
     max_shared: blueprint.max_shared,
   }
 
+  // A tie in blame goes to the earlier rule, so this puts a count ahead of a retired item's limit.
   topic_numbers = plan.add_topics(blueprint)
   var facts = List<ItemFacts>()
   for item in bank.items {
@@ -51,7 +54,8 @@ pub fn Plan.new(bank: Bank, blueprint: Blueprint) -> Plan fails BlueprintError {
       blueprint.max_uses.map(max_uses => Limit { max_uses, rule: max_uses_rule })
     }
 
-    facts.push(ItemFacts { topic: topic_numbers.get(item.topic) else unasked, limit })
+    topic = topic_numbers.get(item.topic) else unasked
+    facts.push(ItemFacts { topic, limit, is_retired: item.max_uses == 0 })
   }
 
   for group in bank.never_together {
@@ -73,7 +77,13 @@ pub fn Plan.new(bank: Bank, blueprint: Blueprint) -> Plan fails BlueprintError {
   plan
 }
 
-type ItemFacts { topic: Size, limit: Limit?, groups: List<Size> = [], is_bundled: Bool = false }
+type ItemFacts {
+  topic: Size,
+  limit: Limit?,
+  is_retired: Bool,
+  groups: List<Size> = [],
+  is_bundled: Bool = false,
+}
 
 fn Plan.add_rule(edit self, take rule: Rule) -> Size {
   @rules.push(rule)
@@ -119,7 +129,8 @@ fn Plan.add_unit(edit self, bank: Bank, facts: [ItemFacts], items: [Size], fit_r
   for topic in asked { @topics[topic].pool.push(@units.size) }
   groups = items.flat_map(item => facts[item].groups)
   limit = @limit_on(facts, items, amounts, fit_rule)
-  @units.push(Unit { items, section, amounts, fit_rule, groups, limit })
+  retired = items.filter(item => facts[item].is_retired).filter_map(item => facts[item].limit?.rule)
+  @units.push(Unit { items, section, amounts, fit_rule, groups, limit, retired })
 }
 
 // A unit's size can limit it as well as its items do. The counting relies on each unit for all the

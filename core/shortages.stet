@@ -1,17 +1,14 @@
 // Counting arguments that show a request to be impossible, where a search could take forever to.
 
+import ./fills { can_fill }
 import ./plans { Plan, max_shared_rule }
 
 // Returns the rules that leave too few items, or an empty list if counting alone shows nothing
-// wrong. A rule is listed once for each unit that it holds back.
+// wrong. A rule is listed once for each time that it's to be blamed.
 pub fn find_shortage(plan: Plan, form_count: Size) -> List<Size> {
   if form_count == 0 { return [] }
 
-  var rules = List<Size>()
-  for number, topic in plan.topics {
-    if plan.supply_of(number) < topic.count { rules.push(topic.rule) }
-  }
-
+  var rules = find_unmet_counts(plan)
   if not rules.is_empty() { return rules }
   for number, topic in plan.topics {
     if spare_uses(plan, number, form_count, _ => 0) < 0 {
@@ -24,6 +21,21 @@ pub fn find_shortage(plan: Plan, form_count: Size) -> List<Size> {
 
   if rules.is_empty() and must_overlap_too_much(plan, form_count) { rules.push(max_shared_rule) }
   rules
+}
+
+// Returns each count that its topic's units can't add up to without the retired ones, and then the
+// limit of each retired item that kept a unit out of such a topic. No rule is listed twice.
+fn find_unmet_counts(plan: Plan) -> List<Size> {
+  var counts = List<Size>(), retired = Set<Size>()
+  for number, topic in plan.topics {
+    remaining = topic.pool.filter(unit => plan.units[unit].retired.is_empty())
+    if not can_fill(remaining.map(unit => plan.units[unit].amount_of(number)), topic.count) {
+      counts.push(topic.rule)
+      for unit in topic.pool { retired.extend(plan.units[unit].retired) }
+    }
+  }
+
+  counts + retired.keys()
 }
 
 // How many more uses a topic's items have left than this many forms need.

@@ -35,7 +35,8 @@ fn check_counting(request: Request) -> Bool {
   quotas = request.blueprint.sections.flat_map(section => section.quotas)
   pairs = quotas.filter_map(quota => request.fewest_pairs(quota))
   form_pairs = request.count * (request.count - 1)
-  is_short = pairs.size < quotas.size
+  is_short = quotas.any(quota => not request.can_make_up(quota))
+    or pairs.size < quotas.size
     or (request.blueprint.max_shared is some(most) and pairs.sum() > form_pairs * most)
 
   expect find_shortage(plan, request.count).is_empty() == not is_short

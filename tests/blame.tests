@@ -22,9 +22,9 @@ test "a shortage counts against a limit once for each item that it holds back" {
 
 test "a bundle that's held back counts in each topic that's short, and in no other" {
   var items = items_on("maps", 2) + items_on("coins", 1) + items_on("flags", 5)
-  items[0].max_uses = 0
+  items[0].max_uses = 1
   bank = Bank.new(items, [["coins0", "maps0", "flags0"]])
-  expect_blames(bank, asking([("maps", 1), ("coins", 1), ("flags", 1)], max_uses: 1), 2, [
+  expect_blames(bank, asking([("maps", 1), ("coins", 1), ("flags", 1)], max_uses: 2), 4, [
     (:item_max_uses("maps0"), 2),
     (:max_uses, 1),
   ])

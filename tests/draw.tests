@@ -49,9 +49,12 @@ test "a topic with too few items is named" {
   expect blockage(bank, asking([("maps", 1), ("typo", 1)]), 1)?.rule == :quota("typo")
 }
 
-test "a bundle that doesn't fit is named" {
+test "a bundle that doesn't fit is named, unless its size alone leaves a count unmet" {
+  mixed = Bank.new(items_on("maps", 2) + items_on("other", 1), [["maps0", "other0"]])
+  expect blockage(mixed, asking([("maps", 2)]), 1)?.rule == :bundle(["maps0", "other0"])
+
   bank = Bank.new(items_on("maps", 4), [["maps0", "maps1", "maps2"]])
-  expect blockage(bank, asking([("maps", 2)]), 1)?.rule == :bundle(["maps0", "maps1", "maps2"])
+  expect blockage(bank, asking([("maps", 2)]), 1)?.rule == :quota("maps")
 }
 
 test "the group that keeps too many items apart is named" {
@@ -65,8 +68,8 @@ test "a limit on reuse or overlap is named" {
   expect blockage(Bank.new(items), asking([("maps", 2)], max_uses: 1), 3)?.rule == :max_uses
   expect blockage(Bank.new(items), asking([("maps", 3)], max_shared: 1), 2)?.rule == :max_shared
 
-  items[2].max_uses = 0
-  expect blockage(Bank.new(items), asking([("maps", 4)]), 1)?.rule == :item_max_uses("maps2")
+  items[2].max_uses = 1
+  expect blockage(Bank.new(items), asking([("maps", 4)]), 2)?.rule == :item_max_uses("maps2")
 }
 
 test "running out of backtracks isn't reported as impossible" {

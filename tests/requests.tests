@@ -87,7 +87,10 @@ pub fn lumpy_request(edit rng: Rng) -> Request {
   }
 
   var loose = items.map(item => item.id), bundles = List<List<Text>>()
-  while loose.size > 1 { bundles.push(loose.split_off(max(loose.size - rng.between(2, 6), 0))) }
+  while loose.size > 1 {
+    bundles.push(loose.split_off(max(loose.size - rng.between(2, 6), 0)))
+  }
+
   quotas: List<Quota> = [
     Quota { topic: "maps", count: rng.below(9) },
     Quota { topic: "coins", count: rng.below(6) },
