@@ -2,7 +2,7 @@
 
 import random
 import variedforms { Bank, Blueprint, Item, Rule, draw }
-import ./helpers { asking, blockage, ids_of, items_on }
+import ./helpers { asking, blockage, count_different, ids_of, items_on }
 import ./requests { Request, lumpy_request, random_request }
 
 // Expects that these rules are blamed, in this order and once each, without any search.
@@ -32,7 +32,7 @@ test "pairs can't make up an odd count" {
 test "they can with one single item, unless it's retired" {
   single = Item { id: "single", topic: "maps" }
   forms = draw(thirty_pairs_and([single]), asking([("maps", 11)]), 3, seed: each(0..20))
-  expect Set.of(forms.map(form => form.items.sorted())).size == 3
+  expect count_different(forms) == 3
   expect forms.all(form => ids_of(form).has("single"))
 
   bank = thirty_pairs_and([Item { ..single, max_uses: 0 }])

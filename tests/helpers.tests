@@ -31,6 +31,11 @@ pub fn asking(
 
 pub fn ids_of(form: Form) -> List<Text> { form.key.entries.map(entry => entry.item) }
 
+// Two forms are the same if they have the same items, in whatever order.
+pub fn count_different(forms: [Form]) -> Size {
+  Set.of(forms.map(form => form.items.sorted())).size
+}
+
 // Returns why a draw failed, or none if it didn't.
 pub fn blockage(
   bank: Bank,
