@@ -3,8 +3,8 @@
 
 import random
 import variedforms { Blocked, Form, Pin, Response, draw }
-import ./helpers { ids_of }
-import ./requests { Request, random_request, roomy_request }
+import ./helpers { count_different, ids_of }
+import ./requests { Request, crowded_request, random_request, roomy_request }
 
 fn Request.allows_form(self, ids: [Text]) -> Bool {
   quotas = @blueprint.sections.flat_map(section => section.quotas)
@@ -25,19 +25,25 @@ fn Request.allows_next(self, earlier: [List<Text>], ids: [Text]) -> Bool {
   earlier.all(form => form.count(id => ids.has(id)) <= max_shared)
 }
 
-fn Request.can_extend(self, earlier: [List<Text>], candidates: [List<Text>]) -> Bool {
+// `lacking` is how many more of the forms have to differ from all those before them.
+fn Request.can_extend(self, earlier: [List<Text>], candidates: [List<Text>], lacking: Int) -> Bool {
+  if lacking > min(@count - earlier.size, candidates.size) { return false }
   if earlier.size == @count { return true }
   for at, ids in candidates {
-    if @allows_next(earlier, ids) and @can_extend(earlier + [ids], candidates[at..]) { return true }
+    left = if earlier.has(ids) { lacking } else { lacking - 1 }
+    if @allows_next(earlier, ids) and @can_extend(earlier + [ids], candidates[at..], left) {
+      return true
+    }
   }
 
   false
 }
 
-pub fn is_possible(request: Request) -> Bool {
+// Whether the rules allow all of the forms, with at least this many different ones among them.
+pub fn is_possible(request: Request, different: Size = 0) -> Bool {
   var subsets: List<List<Text>> = [[]]
   for item in request.items { subsets = subsets + subsets.map(ids => ids + [item.id]) }
-  request.can_extend([], subsets.filter(ids => request.allows_form(ids)))
+  request.can_extend([], subsets.filter(ids => request.allows_form(ids)), different)
 }
 
 fn check_forms(request: Request, forms: [Form]) {
@@ -128,10 +134,11 @@ fn check(request: Request, seed: Int) -> Bool {
   }
 
   check_forms(request, forms)
+  expect not is_possible(request, different: count_different(forms) + 1)
   true
 }
 
-test "forms are found exactly when they exist" (seed: Int) {
+test "forms are found exactly when they exist, and as many differ as can" (seed: Int) {
   var rng = random.new(seed)
   _ = check(random_request(edit rng), seed)
 }
@@ -144,6 +151,16 @@ test "the same holds for a fixed run of requests, with plenty of each kind" {
   }
 
   expect 500 < found < 2500
+}
+
+test "it holds too when there are about as many forms as the bank can give" {
+  set_time_limit(120s)
+  var rng = random.new(1), found = 0
+  for seed in 0..300 {
+    if check(crowded_request(edit rng), seed) { found += 1 }
+  }
+
+  expect found > 150
 }
 
 test "longer forms follow the rules too, with their sections and pins in place" {

@@ -2,11 +2,12 @@
 // first, and the rules are then drawn as tightly around them as they'll go.
 
 import random { Rng }
-import variedforms { Item }
-import ./helpers { asking, blockage, items_on }
+import variedforms { Blocked, Blueprint, Item, draw }
+import ./helpers { asking, blockage, count_different, items_on }
 import ./requests { Request }
 
-fn planted_request(edit rng: Rng) -> Request {
+// Returns the request, and how many different forms it was made from.
+fn planted_request(edit rng: Rng) -> (Request, Size) {
   var items = List<Item>(), counts = List<(Str, Size)>()
   var forms = List.filled(rng.between(2, if rng.chance(0.2) { 100 } else { 8 }), List<Text>())
   topics: [Str] = ["maps", "coins", "flags"]
@@ -36,7 +37,8 @@ fn planted_request(edit rng: Rng) -> Request {
 
   max_uses = ids.map(id => forms.count(form => form.has(id))).max()
   blueprint = asking(counts, max_uses, most_shared(forms))
-  Request { items, bundles, groups, blueprint, count: forms.size }
+  different = Set.of(forms.map(form => form.sorted())).size
+  (Request { items, bundles, groups, blueprint, count: forms.size }, different)
 }
 
 fn most_shared(forms: [List<Text>]) -> Size {
@@ -52,7 +54,7 @@ test "a request that has an answer is never called impossible, and is seldom giv
   set_time_limit(120s)
   var rng = random.new(1), given_up = 0
   for _ in 0..300 {
-    request = planted_request(edit rng)
+    (request, _) = planted_request(edit rng)
     if blockage(request.bank(), request.blueprint, request.count) is some(blocked) {
       expect blocked.outcome == :gave_up
       given_up += 1
@@ -60,4 +62,22 @@ test "a request that has an answer is never called impossible, and is seldom giv
   }
 
   expect given_up < 10
+}
+
+// The limit on overlap is dropped, since it would usually rule out a repeat by itself.
+test "at least as many forms differ as are known to be able to" {
+  set_time_limit(120s)
+  var rng = random.new(2), found = 0
+  for seed in 0..200 {
+    (request, different) = planted_request(edit rng)
+    blueprint = Blueprint { ..request.blueprint, max_shared: none }
+    forms = draw(request.bank(), blueprint, request.count, seed, 20_000) catch Blocked(_) {
+      continue
+    }
+
+    expect count_different(forms) >= different
+    found += 1
+  }
+
+  expect found > 190
 }

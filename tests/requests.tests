@@ -68,6 +68,20 @@ pub fn random_request(edit rng: Rng) -> Request {
   with_random_rules(items, blueprint, rng.between(1, 4), edit rng)
 }
 
+// A request for several forms from so few items that they can't easily all differ.
+pub fn crowded_request(edit rng: Rng) -> Request {
+  items = random_items(rng.between(4, 6), ["maps"], edit rng)
+  count = Size(rng.between(3, 7))
+  blueprint = Blueprint {
+    sections: [
+      Section { name: "All", quotas: [Quota { topic: "maps", count: rng.between(2, 3) }] },
+    ],
+    max_uses: maybe_below(3, edit rng).map(slack => count / 2 + slack),
+  }
+
+  with_random_rules(items, blueprint, count, edit rng)
+}
+
 // A request for longer forms with more sections. It's usually possible.
 pub fn roomy_request(edit rng: Rng) -> Request {
   topics: [Str] = ["maps", "coins", "flags", "kings", "seas"]
