@@ -12,9 +12,6 @@
   every form counts once, against the rule that allows it on the fewest.
 - **What is a pinned section's position, if another section asks for nothing?** Here the empty one
   isn't on the form, so positions are counted among the sections that a respondent sees.
-- **Must the forms all differ?** Here only `max_shared` makes them. Without it, ten forms of 3 items
-  from 6 have about two repeats, although 20 different ones exist. The alternative is to avoid a
-  repeat while there's another choice.
 - **Is the bound on backtracking for the whole draw, or for each form?** Here it's for the whole draw,
   so an easy request for 100,000 forms can use up the default.
 
@@ -27,6 +24,9 @@
 6. What I pinned stays where I pinned it.
 7. A failed search names the rule that blocked it most, and says that my request is impossible only
    if it is.
+8. I never get the same form twice when different ones are allowed and can be found within my bound on
+   backtracking. Two forms are the same if they have the same items, in whatever order.
+9. Avoiding repeats never breaks another rule, never costs me my forms, and is never blamed.
 
 ## Other rules
 - An item whose topic the blueprint doesn't ask for is never drawn, and nor is a bundle that has one.
@@ -38,8 +38,10 @@
   retired, and is never drawn. A blueprint's `max_uses` of 0 retires nothing, and is blamed itself.
 - Items with the same pin are asked in the bank's order. A bundle, which keeps its own order, goes
   where its first pinned item would.
-- Without `max_shared`, two forms may have the same items. The least used are taken first, unless
-  that would leave a gap that no bundle fills, or attempts that had them have failed.
+- The least used items are taken first, unless that would make a repeat or leave a gap that no bundle
+  fills, or attempts that had them have failed.
+- Backtracks go first on finding the forms at all, and only those left over go on replacing repeats,
+  so a `max_backtracks` of 0 replaces none. A repeat that's met on the way is a dead end.
 - Asking for no forms returns an empty list, and a blueprint with no counts gives empty forms.
 - A request that counting alone rules out is `:impossible` without a search. A count that can't be
   made up is then named ahead of a topic with too few uses, and that ahead of too much overlap in all.

@@ -62,6 +62,20 @@ shuffle isn't cryptographic, so use a seed that respondents can't guess.
 A key gives a choice by its position, so don't reorder an item's choices while its forms are in use.
 Read items and blueprints with `json.decode_strict`, since `json.decode` skips a misspelled limit.
 
+## When forms repeat
+Two forms are the same if they have the same items, in whatever order. If your rules allow as many
+different forms as you asked for, they all differ. If not, you still get all of your forms, with as
+many different ones as the search can find.
+
+Looking for different forms comes out of the same `max_backtracks`, and has what's left once forms
+that follow your rules have been found. **If that runs out, you get forms with repeats,** and no
+failure. The default is enough for 100,000 of 184,756 possible forms, or for all of 6,561, but may not
+be for nearly all of many more, or under a tight limit on reuse. To make any repeat a failure, set
+`max_shared` to one less than a form's length.
+
+Where a limit on reuse is what forces a repeat, the search can seldom be sure of that, and uses all of
+`max_backtracks`. So a huge bound can take a very long time, even for a draw that succeeds.
+
 ## When it fails
 A mistake, such as an unknown id or a topic that's counted twice, fails with a `BankError` or a
 `BlueprintError`. A search that finds no forms fails with `Blocked`, and never returns just some.

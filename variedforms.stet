@@ -13,6 +13,7 @@ import ./core/keys
 import ./core/layout
 import ./core/plans { Plan }
 import ./core/search
+import ./core/variety
 
 pub type Item = banks.Item
 pub type Pin = banks.Pin
@@ -42,7 +43,7 @@ pub const default_max_backtracks = 100_000
 // Returns `count` forms that follow the blueprint. The same arguments give the same forms.
 //
 // It fails with Blocked if there are no such forms, or if it hasn't found them after taking back
-// `max_backtracks` choices.
+// `max_backtracks` choices. Any backtracks that are left then go on making the forms all differ.
 pub fn draw(
   bank: Bank,
   blueprint: Blueprint,
@@ -66,7 +67,8 @@ pub fn draw(
 
   plan = Plan.new(bank, blueprint)
   var rng = random.new(seed), drawn = List<Form>()
-  chosen = search.choose_units(plan, count, max_backtracks, edit rng)
+  found = search.choose_units(plan, count, max_backtracks, edit rng)
+  chosen = variety.vary(plan, found, max_backtracks, edit rng)
   for number in 0..count {
     slots = layout.arrange(bank, blueprint, plan, chosen[number], edit rng)
     drawn.push(forms.present(bank, slots, edit rng))

@@ -10,6 +10,9 @@ type Decision { unit: Size, is_taken: Bool }
 pub type Draft {
   // The number of forms that are wanted.
   form_count: Size,
+  // For each unit, how many forms have it that were drawn before these, and are being kept. They
+  // count towards its limit on reuse, but not towards overlap.
+  earlier_uses: List<Size>,
   finished: List<List<Decision>>,
   // For each unit, the finished forms that have it.
   holders: List<List<Size>>,
@@ -28,9 +31,10 @@ pub type Draft {
   spare: List<i128>,
 }
 
-pub fn Draft.new(plan: Plan, form_count: Size) -> Draft {
+pub fn Draft.new(plan: Plan, form_count: Size, take earlier_uses: List<Size>? = none) -> Draft {
   var draft = Draft {
     form_count,
+    earlier_uses: earlier_uses else List.filled(plan.units.size, Size(0)),
     finished: [],
     holders: List.filled(plan.units.size, List<Size>()),
     decisions: [],
@@ -59,8 +63,8 @@ fn taken_units(decisions: [Decision]) -> List<Size> {
   decisions.filter(each => each.is_taken).map(each => each.unit)
 }
 
-// The number of finished forms that have the unit.
-pub fn Draft.uses(self, unit: Size) -> Size { @holders[unit].size }
+// The number of earlier and finished forms that have the unit.
+pub fn Draft.uses(self, unit: Size) -> Size { @earlier_uses[unit] + @holders[unit].size }
 
 // Returns a rule that bars an undecided unit from the open form, if any does.
 pub fn Draft.obstacle(self, plan: Plan, number: Size) -> Size? {

@@ -47,8 +47,10 @@ pub fn Retries.after_dead_end(edit self, finished_forms: Size) -> Size? {
 
 // The sequence 1 1 2 1 1 2 4 1 1 2 …, which gives each size about the same share of the effort.
 // It's made of runs that double from 1.
-type Luby { run: Int = 1, value: Size = 1 }
+pub type Luby { run: Int = 1, pub readonly value: Size = 1 }
 
-fn Luby.advance(edit self) {
+pub fn Luby.new() -> Luby { Luby {} }
+
+pub fn Luby.advance(edit self) {
   if @run % (2 * @value) == 0 { @value *= 2 } else { self = Luby { run: @run + 1 } }
 }

@@ -18,16 +18,18 @@ import ./shortages { find_shortage, least_share_rate }
 // unevenly.
 type Strategy = least_used | even_overlap
 
-type Search {
-  draft: Draft,
+pub type Search {
+  pub draft: Draft,
   strategy: Strategy = :least_used,
+  // Each unit is put in order as if it had up to this many more uses, chosen at random.
+  jitter: Size = 0,
   // The search changes its strategy after this many dead ends with no progress.
   patience: Int = 1000,
   // For each rule, how often it has barred a unit from a topic that then couldn't be filled.
   blames: List<Int>,
   // For each topic, how often it couldn't be filled.
   dead_ends: List<Int>,
-  setbacks: Setbacks,
+  pub setbacks: Setbacks,
   // The order in which a form's topics are filled.
   topic_order: List<Size>,
   // For each topic, how much each of its items adds to the overlap of two forms, at best.
@@ -38,14 +40,13 @@ type Search {
   turn: (Size, Size)? = none,
 }
 
-// Returns the units of each form.
-pub fn choose_units(
-  plan: Plan,
-  form_count: Size,
-  max_backtracks: Size,
-  edit rng: Rng,
-) -> List<List<Size>> fails Blocked {
-  claim if succeeds { result.size == form_count }
+// The units of each form, and what it took to find them.
+pub data Found { forms: List<List<Size>>, backtracks: Size, setbacks: Setbacks }
+
+// Some of the forms may be the same. Making them differ is left to variety.stet.
+pub fn choose_units(plan: Plan, form_count: Size, max_backtracks: Size, edit rng: Rng) -> Found
+    fails Blocked {
+  claim if succeeds { result.forms.size == form_count }
 
   // The search sets out once, and once more after each backtrack.
   claim Search.advance.calls.size <= max_backtracks + 1
@@ -101,7 +102,7 @@ pub fn choose_units(
     }
   }
 
-  search.draft.forms()
+  Found { forms: search.draft.forms(), backtracks, setbacks: search.setbacks.carried_over() }
 }
 
 // Whether these are the counts as the latest dead end left them.
@@ -118,10 +119,10 @@ fn add_blame(edit blames: [Int], rules: [Size]) {
   for rule in rules { blames[rule] += 1 }
 }
 
-fn Search.new(plan: Plan, form_count: Size) -> Search {
+pub fn Search.new(plan: Plan, form_count: Size, take earlier_uses: List<Size>? = none) -> Search {
   topics = List<Size>.filled_by(plan.topics.size, topic => topic)
   Search {
-    draft: Draft.new(plan, form_count),
+    draft: Draft.new(plan, form_count, earlier_uses),
     blames: List.filled(plan.rules.size, 0),
     dead_ends: List.filled(topics.size, 0),
     setbacks: Setbacks.new(plan.units.size),
@@ -131,31 +132,48 @@ fn Search.new(plan: Plan, form_count: Size) -> Search {
 }
 
 // Adds units until all of the forms are finished, or returns false at a dead end.
-fn Search.advance(edit self, plan: Plan, edit rng: Rng) -> Bool {
+pub fn Search.advance(edit self, plan: Plan, edit rng: Rng) -> Bool {
   claim if not result { has_blamed_barred(old @blames, self, plan) }
 
   while not @draft.is_complete() {
     invariant @blames == old @blames
 
-    if @topic_order.first_where(each => @draft.needs[each] > 0) is some(topic) {
-      @turn_to(plan, topic, edit rng)
-      @draft.add(plan, @next_unit(plan, topic) else return false)
-    } else {
-      @draft.finish_form(plan)
-    }
+    if not @fill_form(plan, edit rng) { return false }
+    @draft.finish_form(plan)
+  }
+
+  true
+}
+
+// Adds units until the open form needs no more, or returns false at a dead end.
+pub fn Search.fill_form(edit self, plan: Plan, edit rng: Rng) -> Bool {
+  claim if result { @blames == old @blames } else { has_blamed_barred(old @blames, self, plan) }
+
+  while @topic_order.first_where(each => @draft.needs[each] > 0) is some(topic) {
+    invariant @blames == old @blames
+
+    @turn_to(plan, topic, edit rng)
+    @draft.add(plan, @next_unit(plan, topic) else return false)
   }
 
   true
 }
 
 // Starts again from a few forms back, with the topics that have been hardest to fill going first.
-fn Search.retry(edit self, plan: Plan, forms_to_discard: Size) {
+pub fn Search.retry(edit self, plan: Plan, forms_to_discard: Size) {
   @setbacks.add(@draft.finished_count(), @draft.open_form())
   @draft.discard_forms(plan, forms_to_discard)
 
   // If the fault lay in the discarded forms, these setbacks would only make the reuse uneven.
   if forms_to_discard > 0 { @setbacks.forget_from(@draft.finished_count()) }
   @topic_order.sort_by_int(topic => -@dead_ends[topic])
+  @turn = none
+}
+
+// Empties the open form, to draw it afresh with this much jitter. It isn't counted as a setback.
+pub fn Search.reshuffle(edit self, plan: Plan, jitter: Size) {
+  @draft.discard_forms(plan, 0)
+  @jitter = jitter
   @turn = none
 }
 
@@ -174,7 +192,7 @@ fn Search.turn_to(edit self, plan: Plan, topic: Size, edit rng: Rng) {
   var candidates = copy plan.topics[topic].pool
   rng.shuffle(edit candidates)
   if @strategy == :least_used {
-    candidates.sort_by_int(unit => @draft.uses(unit) + @setbacks.of(unit))
+    @sort_by_uses(edit candidates, edit rng)
     put_fill_first(edit candidates, @draft.needs[topic], unit => {
       is_open = not @draft.is_decided[unit] and @draft.obstacle(plan, unit) is none
       if is_open { plan.units[unit].amount_of(topic) } else { 0 }
@@ -183,6 +201,17 @@ fn Search.turn_to(edit self, plan: Plan, topic: Size, edit rng: Rng) {
 
   @candidates = candidates
   @turn = turn
+}
+
+fn Search.sort_by_uses(self, edit units: List<Size>, edit rng: Rng) {
+  if @jitter == 0 {
+    units.sort_by_int(unit => @draft.uses(unit) + @setbacks.of(unit))
+  } else {
+    var keyed =
+      units.map(unit => (@draft.uses(unit) + @setbacks.of(unit) + rng.below(@jitter + 1), unit))
+    keyed.sort_by_int(each => each.0)
+    units = keyed.map(each => each.1)
+  }
 }
 
 // Returns the unit to try next. If those that are left couldn't fill the topic even together, it

@@ -16,6 +16,9 @@ pub fn Setbacks.new(unit_count: Size) -> Setbacks {
   Setbacks { counts: List.filled(unit_count, 0) }
 }
 
+// The same counts, for a search of other forms. That search can't forget them.
+pub fn Setbacks.carried_over(self) -> Setbacks { Setbacks { counts: @counts } }
+
 pub fn Setbacks.of(self, unit: Size) -> Size { @counts[unit] }
 
 // Counts an attempt at a form that was abandoned with these units on it.

@@ -53,3 +53,56 @@ test "with no backtracks to spend on different forms, every form is still return
   bank = Bank.new(items_on("maps", 4))
   expect draw(bank, asking([("maps", 2)]), 100_000, seed: 1, max_backtracks: 0).size == 100_000
 }
+
+test "avoiding repeats leaves the reuse nearly even" {
+  bank = Bank.new(letters.flat_map(topic => items_on(topic, 3)))
+  forms = draw(bank, asking(letters.map(topic => (topic, 1))), 30, seed: each(0..100))
+  for item in 0..15 { expect 9 <= uses_of(item, forms) <= 11 }
+}
+
+test "hundreds of forms differ when that takes nearly all that there are, and every use" {
+  bank = Bank.new(letters.flat_map(topic => items_on(topic, 3)))
+  blueprint = asking(letters.map(topic => (topic, 1)), max_uses: 80)
+  expect count_different(draw(bank, blueprint, 240, seed: each(0..5))) == 240
+}
+
+// There are 56 forms without the four scarce items, and 12 with them if no two ever meet.
+test "items with few uses are kept apart, if that's what it takes for the forms to differ" {
+  var items = items_on("maps", 12)
+  for edit item in items[..4] { item.max_uses = 3 }
+  expect count_different(draw(Bank.new(items), asking([("maps", 3)]), 68, seed: each(0..5))) == 68
+}
+
+// The last item is an enemy of two families, and a form needs one of each.
+test "an item that can't be placed, and so is always the least used, doesn't cause repeats" {
+  var families: List<List<Text>> =
+    List.filled_by(5, family => { List.filled_by(4, at => "maps{4 * family + at}") })
+
+  for edit family in families[..2] { family.push("maps20") }
+  bank = Bank.new(items_on("maps", 21), never_together: families)
+  expect count_different(draw(bank, asking([("maps", 5)]), 500, seed: each(0..3))) == 500
+}
+
+test "a limit on overlap that allows repeats doesn't cause them" {
+  blueprint = asking([("maps", 3)], max_shared: 3)
+  forms = draw(Bank.new(items_on("maps", 6)), blueprint, 20, seed: each(0..10))
+  expect count_different(forms) == 20
+}
+
+test "when the backtracks run out, what they have found so far is kept" {
+  bank = Bank.new(items_on("maps", 12))
+  budgets: [Size] = [0, 100, 10_000]
+  seed = each(0..3)
+  counts =
+    budgets.map(budget => count_different(draw(bank, asking([("maps", 6)]), 924, seed, budget)))
+  expect counts[0] < counts[1] < counts[2] and counts[2] == 924
+}
+
+test "it stops looking once there's nothing more to find, however long it may go on" {
+  forever: Size = 1 << 56
+  var items = items_on("maps", 6)
+  expect count_different(draw(Bank.new(items), asking([("maps", 3)]), 30, 1, forever)) == 20
+
+  items[0].max_uses = 1
+  expect count_different(draw(Bank.new(items[..3]), asking([("maps", 2)]), 5, 1, forever)) == 2
+}

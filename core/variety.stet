@@ -1,0 +1,231 @@
+// Replaces repeated forms with new ones, which are unlike any other.
+//
+// It starts from forms that follow every rule, has only the backtracks that finding them left over,
+// and replaces some only once it has as many that are better. So it can't cost anyone their forms.
+// The numbers here were chosen by trying crowded requests of many shapes.
+
+import random { Rng }
+import ./batches { Batch, Units }
+import ./plans { Plan }
+import ./retries { Luby, Retries }
+import ./search { Found, Search }
+import ./setbacks { Setbacks }
+
+// How many other forms are drawn again with the repeats. Without them, the least used items would
+// be just those of a repeat, and avoiding it would leave the reuse uneven.
+const elbow_room = 100
+
+// How many times a form that comes out as a repeat is drawn afresh, before backtracking takes over.
+// Other units that are as little used often make a new one.
+const reshuffles = 2
+
+// With this much jitter, how often a unit has been used hardly matters.
+const max_jitter = 1 << 20
+
+type Variety { batch: Batch, backtracks_left: Size }
+
+// Returns as many forms as were found, with as few repeats as the remaining backtracks can manage.
+pub fn vary(given: Plan, take found: Found, max_backtracks: Size, edit rng: Rng) -> List<Units> {
+  Found { forms, backtracks, setbacks } = take found
+  var variety = Variety {
+    batch: Batch.new(given.units.size),
+    backtracks_left: max_backtracks - backtracks,
+  }
+
+  variety.batch.add_all(forms)
+  if variety.can_go_on() {
+    // If a form can be repeated, the limit on overlap is too loose to bar anything.
+    plan = Plan { ..given, max_shared: none }
+    if not variety.has_every_form(plan, edit rng) {
+      variety.redraw_repeats(plan, setbacks, backtracks, edit rng)
+      if variety.can_go_on() and not variety.has_every_form(plan, edit rng) {
+        variety.trade(plan, edit rng)
+      }
+    }
+  }
+
+  Variety { batch, .. } = take variety
+  batch.into_forms()
+}
+
+fn Variety.can_go_on(self) -> Bool { not @batch.repeats.is_empty() and @backtracks_left > 0 }
+
+// Enough backtracks to take back all of a form, and to try a few other things on the way.
+fn short_search(plan: Plan) -> Int { 32 + 2 * plan.topics.sum(topic => topic.count) }
+
+// Whether it's certain that no new form exists, even with all of the bank's uses to spare. This
+// only saves time, so it gives up on a search that's stuck, and leaves at least half of the
+// backtracks.
+fn Variety.has_every_form(edit self, plan: Plan, edit rng: Rng) -> Bool {
+  patience = short_search(plan)
+  var search = Search.new(plan, 1), since_repeat = 0
+  for _ in 0..@backtracks_left / 2 {
+    if search.fill_form(plan, edit rng) {
+      if not @batch.different.has(open_units(search)) { return false }
+      since_repeat = 0
+    }
+
+    since_repeat += 1
+    if since_repeat > patience { return false }
+    @backtracks_left -= 1
+    if not search.draft.backtrack(plan) { return true }
+  }
+
+  false
+}
+
+fn open_units(search: Search) -> Units { search.draft.open_form().sorted() }
+
+// Adds the search's open form to its new forms, or returns false if it's a repeat.
+fn Variety.note_if_new(self, search: Search, edit new_forms: Set<Units>) -> Bool {
+  form = open_units(search)
+  not @batch.different.has(form) and new_forms.put(form)
+}
+
+// Draws new forms in place of the repeats until it can't find another, and then the rest as they
+// come. `setbacks` and `spent` are what it took to draw all of the forms that way.
+fn Variety.redraw_repeats(
+  edit self,
+  plan: Plan,
+  take setbacks: Setbacks,
+  spent: Size,
+  edit rng: Rng,
+) {
+  to_beat = @batch.different.size
+  form_count = to_beat + @batch.repeats.size
+  var taken = List<Units>()
+  for at in reverse 0..@batch.repeats.size { taken.push(@batch.take_repeat(at)) }
+  for at in reverse max(to_beat - elbow_room, 0)..to_beat { taken.push(@batch.take_different(at)) }
+
+  // The new forms are no use unless there are backtracks left to draw the rest.
+  likely_need = 2 * spent * taken.size / form_count + @backtracks_left / 16
+  reserve = 1 + min(likely_need, @backtracks_left / 2)
+  var search = Search.new(plan, taken.size, @batch.uses)
+  search.setbacks = setbacks
+  @draw_new_forms(plan, edit search, reserve, edit rng)
+  if not search.draft.is_complete()
+      and @batch.different.size + search.draft.finished_count() > to_beat {
+    @draw_rest(plan, edit search, reserve, edit rng)
+  }
+
+  drawn = search.draft.forms()
+  is_better = search.draft.is_complete() and @batch.different_with(drawn) > to_beat
+  @batch.add_all(if is_better { drawn } else { taken.reversed() })
+}
+
+// Stops at the first form that it can't make new, or when only `reserve` backtracks are left. It
+// never takes back a finished form.
+//
+// Each form is first tried with the least used units. But a few units can lag so far behind that
+// every form which begins with them has been drawn, so later tries have as much jitter as it has
+// lately taken.
+fn Variety.draw_new_forms(
+  edit self,
+  plan: Plan,
+  edit search: Search,
+  reserve: Size,
+  edit rng: Rng,
+) {
+  var new_forms = Set<Units>(), jitter: Size = 0
+  while not search.draft.is_complete() {
+    // Chance would have found even the last new form by then.
+    patience = 1000 + 8 * (@batch.different.size + new_forms.size)
+    var retries = Retries.new(), repeats = 0
+    search.reshuffle(plan, 0)
+    loop {
+      is_filled = search.fill_form(plan, edit rng)
+      if is_filled and @note_if_new(search, edit new_forms) { break }
+      if @backtracks_left <= reserve or retries.since_record > patience { return }
+      if search.draft.open_form().is_empty() { return }
+      @backtracks_left -= 1
+      _ = search.draft.backtrack(plan)
+
+      if is_filled { repeats += 1 }
+      if retries.after_dead_end(0) is none {
+        if is_filled and repeats <= reshuffles { search.reshuffle(plan, jitter) }
+      } else if repeats == 0 {
+        search.retry(plan, 0)
+      } else {
+        jitter = min(2 * jitter + 1, max_jitter)
+        search.reshuffle(plan, jitter)
+      }
+    }
+
+    search.draft.finish_form(plan)
+    if repeats <= 1 { jitter /= 2 }
+  }
+}
+
+// Goes on from where draw_new_forms was stuck, and allows repeats.
+fn Variety.draw_rest(edit self, plan: Plan, edit search: Search, allowed: Size, edit rng: Rng) {
+  var retries = Retries.new()
+  search.reshuffle(plan, 0)
+  for _ in 0..min(allowed, @backtracks_left) {
+    @backtracks_left -= 1
+    if search.advance(plan, edit rng) { return }
+
+    finished = search.draft.finished_count()
+    if not search.draft.backtrack(plan) { return }
+    if retries.after_dead_end(finished) is some(forms) { search.retry(plan, forms) }
+  }
+}
+
+// Under a limit on reuse, a new form may need items that other forms have used up. So this takes
+// out a few forms and repeats at random, and looks for as many with one more new one among them.
+// Attempts vary in size and have no upper limit, so given enough backtracks, one tries everything.
+fn Variety.trade(edit self, plan: Plan, edit rng: Rng) {
+  var size = Luby.new()
+  while @can_go_on() {
+    var taken = List<Units>()
+    for _ in 0..min(size.value - 1, @batch.different.size) {
+      taken.push(@batch.take_different(rng.below(@batch.different.size)))
+    }
+
+    new_count = taken.size + 1
+    for _ in 0..min(size.value, @batch.repeats.size) {
+      taken.push(@batch.take_repeat(rng.below(@batch.repeats.size)))
+    }
+
+    // Items with few uses are the least used, but go further if they're on separate forms.
+    var search = Search.new(plan, taken.size, @batch.uses)
+    if rng.chance(0.5) { search.reshuffle(plan, max_jitter) }
+    ending = @attempt(plan, edit search, new_count, size.value * short_search(plan), edit rng)
+
+    has_tried_everything =
+      ending == :exhausted and @batch.different.is_empty() and @batch.repeats.is_empty()
+    @batch.add_all(if ending == :found { search.draft.forms() } else { taken })
+    if has_tried_everything { return }
+    size.advance()
+  }
+}
+
+type Ending = found | exhausted | gave_up
+
+// Draws all of a search's forms by plain backtracking. The first `new_count` have to be new.
+fn Variety.attempt(
+  edit self,
+  plan: Plan,
+  edit search: Search,
+  new_count: Size,
+  allowed: Size,
+  edit rng: Rng,
+) -> Ending {
+  var new_forms = Set<Units>(), backtracks = 0
+  while not search.draft.is_complete() {
+    may_repeat = search.draft.finished_count() >= new_count
+    if search.fill_form(plan, edit rng) and (may_repeat or @note_if_new(search, edit new_forms)) {
+      search.draft.finish_form(plan)
+      continue
+    }
+
+    if backtracks == allowed or @backtracks_left == 0 { return :gave_up }
+    backtracks += 1
+    @backtracks_left -= 1
+    if not search.draft.backtrack(plan) { return :exhausted }
+    for at in reverse search.draft.finished_count()..new_forms.size {
+      new_forms.swap_remove(copy new_forms.key_at(at))
+    }
+  }
+
+  :found
+}

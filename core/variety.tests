@@ -1,0 +1,35 @@
+import random
+import variedforms { Blocked, draw }
+import ./search { choose_units }
+import /tests/helpers { count_different }
+import /tests/requests { crowded_request, random_request }
+
+// `draw` checks every other rule itself, and panics if one is broken.
+test "however few backtracks there are, looking for new forms loses none, and changes no failure" {
+  set_time_limit(120s)
+  var rng = random.new(1), improved = 0
+  for seed in 0..1500 {
+    request = if seed % 3 == 0 { random_request(edit rng) } else { crowded_request(edit rng) }
+    budget = Size(rng.below(1 << rng.below(8)))
+    plan = Plan.new(request.bank(), request.blueprint)
+    var same_rng = random.new(seed)
+    found = choose_units(plan, request.count, budget, edit same_rng) catch expected {
+      expect draw(request.bank(), request.blueprint, request.count, seed, budget) fails Blocked {
+        outcome,
+        blames,
+        ..,
+      }
+        and outcome == expected.outcome
+        and blames == expected.blames
+      continue
+    }
+
+    forms = draw(request.bank(), request.blueprint, request.count, seed, budget)
+    gain = count_different(forms) - Set.of(found.forms.map(form => form.sorted())).size
+    expect forms.size == request.count and gain >= 0
+    if found.backtracks == budget { expect gain == 0 }
+    if gain > 0 { improved += 1 }
+  }
+
+  expect improved > 50
+}
