@@ -101,14 +101,19 @@ Nothing proves that `draw` ends or that it never panics.
   `locate` leads from those back to the same response.
 
 **Proved of the search:**
-- It goes on from at most `max_backtracks` dead ends, and doesn't give up any sooner. That doesn't
-  limit its time, or the choices that it discards when it starts again.
+- In finding forms, it goes on from at most `max_backtracks` dead ends, and doesn't give up any
+  sooner. A draw that succeeds has backtracked no more often than that in all, counting the search
+  for different forms. That doesn't limit its time, or the choices that it discards when it starts
+  again.
+- Once it has found forms, with repeats or not, the draw doesn't fail.
 - At a dead end, each candidate that's barred counts once against the rule that's found to bar it,
   and nothing else counts. No count is lost later. Listing the candidates and finding that rule are
   only tested.
 - `Blocked` ranks every rule that was counted, and names one with the highest count.
 - It says `:impossible` only when its counting finds a shortage, or it has no choice left to take
   back. That no forms exist in those two cases is only tested.
+- When it finds that some sizes can't add up to a count, no choice of them does. Listing the sizes of
+  a topic's remaining items and bundles is only tested.
 
 **Checked on every call,** by a check that's proved to pass nothing else. If the search or the shuffle
 ever broke one of these, `draw` would panic and return no forms.
@@ -124,6 +129,8 @@ ever broke one of these, `draw` would panic and return no forms.
   of small requests, with sections and pins, are compared with a model that tries every combination.
   Hundreds of larger ones are built around forms that are known to exist, and a few of the tightest
   are given up on.
+- That forms differ when they can, and that the reuse stays even. For small requests, the model finds
+  no set of forms with fewer repeats. Larger ones get as many different forms as are known to exist.
 - That blame goes to the right rules. A model works it out again at each dead end of small requests.
   Others check when counting finds a shortage, and the blame for a count that can't be made up. The
   blame for any other shortage has only examples.

@@ -8,6 +8,7 @@ import ./core/audit
 import ./core/banks
 import ./core/blame
 import ./core/blueprints
+import ./core/drafts
 import ./core/forms
 import ./core/keys
 import ./core/layout
@@ -64,6 +65,11 @@ pub fn draw(
   claim if fails Blocked { outcome: :gave_up, .. } {
     search.Search.advance.calls.size == max_backtracks + 1
   }
+
+  // Looking for different forms shares that bound, and can't turn forms that were found into a
+  // failure.
+  claim if succeeds { drafts.Draft.backtrack.calls.size <= max_backtracks }
+  claim if search.choose_units returned _ { succeeds }
 
   plan = Plan.new(bank, blueprint)
   var rng = random.new(seed), drawn = List<Form>()

@@ -54,6 +54,12 @@ pub fn choose_units(plan: Plan, form_count: Size, max_backtracks: Size, edit rng
     Search.advance.calls.size == max_backtracks + 1
   }
 
+  claim if succeeds {
+    result.backtracks <= max_backtracks
+      and Draft.backtrack.calls.size == result.backtracks
+      and Search.advance.calls.size == result.backtracks + 1
+  }
+
   // It says impossible only if counting shows a shortage, or there's nothing left to take back.
   claim if fails Blocked { outcome: :impossible, .. } {
     (last find_shortage returned short and not short.is_empty())
@@ -90,6 +96,7 @@ pub fn choose_units(plan: Plan, form_count: Size, max_backtracks: Size, edit rng
   var backtracks = 0, retries = Retries.new()
   while not search.advance(plan, edit rng) {
     invariant Search.advance.calls.size == backtracks and backtracks <= max_backtracks
+    invariant Draft.backtrack.calls.size == backtracks
 
     finished = search.draft.finished_count()
     if not search.draft.backtrack(plan) { fail blocked_by(:impossible, plan.rules, search.blames) }

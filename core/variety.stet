@@ -6,6 +6,7 @@
 
 import random { Rng }
 import ./batches { Batch, Units }
+import ./drafts { Draft }
 import ./plans { Plan }
 import ./retries { Luby, Retries }
 import ./search { Found, Search }
@@ -26,6 +27,9 @@ type Variety { batch: Batch, backtracks_left: Size }
 
 // Returns as many forms as were found, with as few repeats as the remaining backtracks can manage.
 pub fn vary(given: Plan, take found: Found, max_backtracks: Size, edit rng: Rng) -> List<Units> {
+  require found.backtracks <= max_backtracks
+  claim if succeeds { is_paid_for(max_backtracks - (old found).backtracks, 0) }
+
   Found { forms, backtracks, setbacks } = take found
   var variety = Variety {
     batch: Batch.new(given.units.size),
@@ -48,6 +52,11 @@ pub fn vary(given: Plan, take found: Found, max_backtracks: Size, edit rng: Rng)
   batch.into_forms()
 }
 
+// Whether each backtrack so far, and each time that a search has set out, came out of the budget.
+spec fn is_paid_for(budget: Int, left: Int) -> Bool {
+  Draft.backtrack.calls.size <= budget - left and Search.advance.calls.size <= budget - left
+}
+
 fn Variety.can_go_on(self) -> Bool { not @batch.repeats.is_empty() and @backtracks_left > 0 }
 
 // Enough backtracks to take back all of a form, and to try a few other things on the way.
@@ -57,6 +66,8 @@ fn short_search(plan: Plan) -> Int { 32 + 2 * plan.topics.sum(topic => topic.cou
 // only saves time, so it gives up on a search that's stuck, and leaves at least half of the
 // backtracks.
 fn Variety.has_every_form(edit self, plan: Plan, edit rng: Rng) -> Bool {
+  claim is_paid_for(old @backtracks_left, @backtracks_left)
+
   patience = short_search(plan)
   var search = Search.new(plan, 1), since_repeat = 0
   for _ in 0..@backtracks_left / 2 {
@@ -91,6 +102,8 @@ fn Variety.redraw_repeats(
   spent: Size,
   edit rng: Rng,
 ) {
+  claim is_paid_for(old @backtracks_left, @backtracks_left)
+
   to_beat = @batch.different.size
   form_count = to_beat + @batch.repeats.size
   var taken = List<Units>()
@@ -126,6 +139,8 @@ fn Variety.draw_new_forms(
   reserve: Size,
   edit rng: Rng,
 ) {
+  claim is_paid_for(old @backtracks_left, @backtracks_left)
+
   var new_forms = Set<Units>(), jitter: Size = 0
   while not search.draft.is_complete() {
     // Chance would have found even the last new form by then.
@@ -158,6 +173,8 @@ fn Variety.draw_new_forms(
 
 // Goes on from where draw_new_forms was stuck, and allows repeats.
 fn Variety.draw_rest(edit self, plan: Plan, edit search: Search, allowed: Size, edit rng: Rng) {
+  claim is_paid_for(old @backtracks_left, @backtracks_left)
+
   var retries = Retries.new()
   search.reshuffle(plan, 0)
   for _ in 0..min(allowed, @backtracks_left) {
@@ -174,6 +191,8 @@ fn Variety.draw_rest(edit self, plan: Plan, edit search: Search, allowed: Size, 
 // out a few forms and repeats at random, and looks for as many with one more new one among them.
 // Attempts vary in size and have no upper limit, so given enough backtracks, one tries everything.
 fn Variety.trade(edit self, plan: Plan, edit rng: Rng) {
+  claim is_paid_for(old @backtracks_left, @backtracks_left)
+
   var size = Luby.new()
   while @can_go_on() {
     var taken = List<Units>()
@@ -210,6 +229,8 @@ fn Variety.attempt(
   allowed: Size,
   edit rng: Rng,
 ) -> Ending {
+  claim is_paid_for(old @backtracks_left, @backtracks_left)
+
   var new_forms = Set<Units>(), backtracks = 0
   while not search.draft.is_complete() {
     may_repeat = search.draft.finished_count() >= new_count
