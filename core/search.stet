@@ -237,6 +237,7 @@ fn Search.next_unit(edit self, plan: Plan, topic: Size) -> Size? {
   wanted = if @strategy == :least_used { need } else { 32 + 4 * plan.topics[topic].count }
   var open = List<Size>(), supply = 0, obstacles = List<Size>()
   for at, unit in @candidates {
+    // This is why there's an `open[0]` to return.
     invariant supply == 0 or not open.is_empty()
     invariant every rule in 0..@blames.size {
       obstacles.count(each => each == rule) == count_barred(@draft, plan, @candidates[..at], rule)
