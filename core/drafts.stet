@@ -10,9 +10,9 @@ type Decision { unit: Size, is_taken: Bool }
 pub type Draft {
   // The number of forms that are wanted.
   form_count: Size,
-  // For each unit, how many forms have it that were drawn before these, and are being kept. They
-  // count towards its limit on reuse, but not towards overlap.
-  earlier_uses: List<Size>,
+  // For each unit, how many finished forms have it, and any earlier ones that these will join. The
+  // earlier ones count towards its limit on reuse, but not towards overlap.
+  use_counts: List<Size>,
   finished: List<List<Decision>>,
   // For each unit, the finished forms that have it.
   holders: List<List<Size>>,
@@ -34,7 +34,7 @@ pub type Draft {
 pub fn Draft.new(plan: Plan, form_count: Size, take earlier_uses: List<Size>? = none) -> Draft {
   var draft = Draft {
     form_count,
-    earlier_uses: earlier_uses else List.filled(plan.units.size, Size(0)),
+    use_counts: earlier_uses else List.filled(plan.units.size, Size(0)),
     finished: [],
     holders: List.filled(plan.units.size, List<Size>()),
     decisions: [],
@@ -64,7 +64,7 @@ fn taken_units(decisions: [Decision]) -> List<Size> {
 }
 
 // The number of earlier and finished forms that have the unit.
-pub fn Draft.uses(self, unit: Size) -> Size { @earlier_uses[unit] + @holders[unit].size }
+pub fn Draft.uses(self, unit: Size) -> Size { @use_counts[unit] }
 
 // Returns a rule that bars an undecided unit from the open form, if any does.
 pub fn Draft.obstacle(self, plan: Plan, number: Size) -> Size? {
@@ -122,7 +122,10 @@ pub fn Draft.finish_form(edit self, plan: Plan) {
   decisions = copy @decisions
   @clear_form(plan)
   for decision in decisions {
-    if decision.is_taken { @holders[decision.unit].push(@finished.size) }
+    if decision.is_taken {
+      @holders[decision.unit].push(@finished.size)
+      @use_counts[decision.unit] += 1
+    }
   }
 
   @finished.push(decisions)
@@ -158,7 +161,10 @@ fn Draft.reopen_form(edit self, plan: Plan) -> Bool {
   decisions = @finished.pop() else return false
   _ = @shared.pop()
   for decision in decisions {
-    if decision.is_taken { _ = @holders[decision.unit].pop() }
+    if decision.is_taken {
+      _ = @holders[decision.unit].pop()
+      @use_counts[decision.unit] -= 1
+    }
   }
 
   @count_spare(plan)
