@@ -1,19 +1,7 @@
 # Notes
 
 ## Open questions
-- **What is a section?** SPEC.md shuffles sections but doesn't define them. Here a section is a
-  named group of topics. Both the order of the sections and the order inside each are shuffled.
-- **Does "stay together" mean side by side?** Here it does: a bundle is on a form whole, in one run
-  and in its given order, or not at all. So a bundle whose topics are asked for in two sections is
-  refused as a mistake.
-- **What is "blocked it most"?** Here, each time the search can't fill a topic, every item or bundle
-  that is barred from the topic counts once against the first rule found to bar it. The rule with
-  the highest count is named. In a topic with too few uses, each item or bundle that can't be on
-  every form counts once, against the rule that allows it on the fewest.
-- **What is a pinned section's position, if another section asks for nothing?** Here the empty one
-  isn't on the form, so positions are counted among the sections that a respondent sees.
-- **Is the bound on backtracking for the whole draw, or for each form?** Here it's for the whole draw,
-  so an easy request for 100,000 forms can use up the default.
+None.
 
 ## Rules that must always hold
 1. Every form has exactly the number of items that I asked for in each topic, and no item twice.
@@ -29,6 +17,11 @@
 9. Avoiding repeats never breaks another rule, never costs me my forms, and is never blamed.
 
 ## Other rules
+- A section is a named group of topics. Both the order of the sections and the order inside each are
+  shuffled.
+- A section that asks for nothing isn't on the form, so a pinned section's position is counted among
+  those that a respondent sees.
+- A bundle is on a form in one run, so one whose topics are asked for in two sections is refused.
 - An item whose topic the blueprint doesn't ask for is never drawn, and nor is a bundle that has one.
   A count of 0 is the same as not asking.
 - A topic may be counted in only one section, and sections have different names.
@@ -41,8 +34,13 @@
 - The least used items are taken first, unless that would make a repeat or leave a gap that no bundle
   fills, or attempts that had them have failed.
 - Backtracks go first on finding the forms at all, and only those left over go on replacing repeats,
-  so a `max_backtracks` of 0 replaces none. A repeat that's met on the way is a dead end.
+  so a `max_backtracks` of 0 replaces none. A repeat that's met on the way is a dead end. Repeats
+  that remain are moved towards the end of the list.
 - Asking for no forms returns an empty list, and a blueprint with no counts gives empty forms.
+- Each time the search can't fill a topic, every item or bundle that's barred from it counts once
+  against the first rule found to bar it. The rule with the highest count is named. In a topic with
+  too few uses, each item or bundle that can't be on every form counts once, against the rule that
+  allows it on the fewest.
 - A request that counting alone rules out is `:impossible` without a search. A count that can't be
   made up is then named ahead of a topic with too few uses, and that ahead of too much overlap in all.
   In counting uses, a bundle which doesn't fit the counts has none, and one larger than `max_shared`
@@ -51,6 +49,7 @@
   their bundles are left out. That looks at each topic alone, and a bundle counts for the items that it
   has there. Each such count is blamed once. After those, each retired item that kept anything out of
   such a topic is blamed once, whatever its own topic is, and nothing else is.
-- Each dead end that the search goes on from uses one of `max_backtracks`, even if it starts again
-  from several forms back.
+- There's one `max_backtracks` for the whole draw, and not one for each form. Each dead end that the
+  search goes on from uses one, even if it starts again from several forms back. A very tight request
+  may be given up on although forms exist.
 - Of two rules that blocked a search equally often, the same one is always named.

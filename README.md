@@ -69,9 +69,9 @@ many different ones as the search can find.
 
 Looking for different forms comes out of the same `max_backtracks`, and has what's left once forms
 that follow your rules have been found. **If that runs out, you get forms with repeats,** and no
-failure. The default is enough for 100,000 of 184,756 possible forms, or for all of 6,561, but may not
-be for nearly all of many more, or under a tight limit on reuse. To make any repeat a failure, set
-`max_shared` to one less than a form's length.
+failure. The default is enough for 100,000 of 184,756 possible forms, or for all of a few thousand,
+but may not be for nearly all of many more, or under a tight limit on reuse. To make any repeat a
+failure, set `max_shared` to one less than a form's length.
 
 Where a limit on reuse is what forces a repeat, the search can seldom be sure of that, and uses all of
 `max_backtracks`. So a huge bound can take a very long time, even for a draw that succeeds.
