@@ -73,8 +73,8 @@ failure. The default is enough for 100,000 of 184,756 possible forms, or for all
 but may not be for nearly all of many more, or under a tight limit on reuse. To make any repeat a
 failure, set `max_shared` to one less than a form's length.
 
-Where a limit on reuse is what forces a repeat, the search can seldom be sure of that, and uses all of
-`max_backtracks`. So a huge bound can take a very long time, even for a draw that succeeds.
+When repeats can't be avoided, the search can't always be sure of that, above all under a limit on
+reuse. It then uses all of `max_backtracks`, so a huge bound can make even a draw that succeeds slow.
 
 ## When it fails
 A mistake, such as an unknown id or a topic that's counted twice, fails with a `BankError` or a

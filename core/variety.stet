@@ -214,6 +214,7 @@ fn Variety.trade(edit self, plan: Plan, edit rng: Rng) {
       ending == :exhausted and @batch.different.is_empty() and @batch.repeats.is_empty()
     @batch.add_all(if ending == :found { search.draft.forms() } else { taken })
     if has_tried_everything { return }
+    if ending == :found and @can_go_on() and @has_every_form(plan, edit rng) { return }
     size.advance()
   }
 }

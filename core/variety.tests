@@ -1,7 +1,7 @@
 import random
 import variedforms { Blocked, draw }
 import ./search { choose_units }
-import /tests/helpers { count_different }
+import /tests/helpers { asking, bundled_bank, count_different }
 import /tests/requests { crowded_request, random_request }
 
 // `draw` checks every other rule itself, and panics if one is broken.
@@ -32,4 +32,13 @@ test "however few backtracks there are, looking for new forms loses none, and ch
   }
 
   expect improved > 50
+}
+
+test "trading stops once it has found the last form that there is" {
+  plan = Plan.new(bundled_bank([(1, 6)]), asking([("maps", 3)]))
+  var rng = random.new(each(0..5))
+  var variety = Variety { batch: Batch.new(plan.units.size), backtracks_left: 100_000 }
+  variety.batch.add_all(choose_units(plan, 30, 0, edit rng).forms)
+  variety.trade(plan, edit rng)
+  expect variety.batch.different.size == 20 and variety.backtracks_left > 90_000
 }
