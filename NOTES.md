@@ -1,7 +1,8 @@
 # Notes
 
 ## Open questions
-None.
+- **Did a retired item keep anything out of a topic, if its bundle was too large for it anyway?** Here
+  it did, so its limit is listed after the topic's count, although lifting it alone wouldn't help.
 
 ## Rules that must always hold
 1. Every form has exactly the number of items that I asked for in each topic, and no item twice.
