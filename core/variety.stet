@@ -42,9 +42,7 @@ pub fn vary(given: Plan, take found: Found, max_backtracks: Size, edit rng: Rng)
     plan = Plan { ..given, max_shared: none }
     if not variety.has_every_form(plan, edit rng) {
       variety.redraw_repeats(plan, setbacks, backtracks, edit rng)
-      if variety.can_go_on() and not variety.has_every_form(plan, edit rng) {
-        variety.trade(plan, edit rng)
-      }
+      variety.trade(plan, edit rng)
     }
   }
 
@@ -193,8 +191,13 @@ fn Variety.draw_rest(edit self, plan: Plan, edit search: Search, allowed: Size, 
 fn Variety.trade(edit self, plan: Plan, edit rng: Rng) {
   claim is_paid_for(old @backtracks_left, @backtracks_left)
 
-  var size = Luby.new()
+  var size = Luby.new(), checked_at = 0
   while @can_go_on() {
+    if @batch.different.size > checked_at {
+      if @has_every_form(plan, edit rng) { return }
+      checked_at = @batch.different.size
+    }
+
     var taken = List<Units>()
     for _ in 0..min(size.value - 1, @batch.different.size) {
       taken.push(@batch.take_different(rng.below(@batch.different.size)))
@@ -214,7 +217,6 @@ fn Variety.trade(edit self, plan: Plan, edit rng: Rng) {
       ending == :exhausted and @batch.different.is_empty() and @batch.repeats.is_empty()
     @batch.add_all(if ending == :found { search.draft.forms() } else { taken })
     if has_tried_everything { return }
-    if ending == :found and @can_go_on() and @has_every_form(plan, edit rng) { return }
     size.advance()
   }
 }

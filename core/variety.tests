@@ -36,7 +36,7 @@ test "however few backtracks there are, looking for new forms loses none, and ch
 
 test "trading stops once it has found the last form that there is" {
   plan = Plan.new(bundled_bank([(1, 6)]), asking([("maps", 3)]))
-  var rng = random.new(each(0..5))
+  var rng = random.new(each(0..100))
   var variety = Variety { batch: Batch.new(plan.units.size), backtracks_left: 100_000 }
   variety.batch.add_all(choose_units(plan, 30, 0, edit rng).forms)
   variety.trade(plan, edit rng)
