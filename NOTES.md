@@ -1,8 +1,7 @@
 # Notes
 
 ## Open questions
-- **Did a retired item keep anything out of a topic, if its bundle was too large for it anyway?** Here
-  it did, so its limit is listed after the topic's count, although lifting it alone wouldn't help.
+None.
 
 ## Rules that must always hold
 1. Every form has exactly the number of items that I asked for in each topic, and no item twice.
@@ -16,6 +15,8 @@
 8. I never get the same form twice when different ones are allowed and can be found within my bound on
    backtracking. Two forms are the same if they have the same items, in whatever order.
 9. Avoiding repeats never breaks another rule, never costs me my forms, and is never blamed.
+10. Every form is within every total that I set, for the whole form and for each section.
+11. Meeting a total never breaks another rule.
 
 ## Other rules
 - A section is a named group of topics. Both the order of the sections and the order inside each are
@@ -32,8 +33,13 @@
   retired, and is never drawn. A blueprint's `max_uses` of 0 retires nothing, and is blamed itself.
 - Items with the same pin are asked in the bank's order. A bundle, which keeps its own order, goes
   where its first pinned item would.
-- The least used items are taken first, unless that would make a repeat or leave a gap that no bundle
-  fills, or attempts that had them have failed.
+- A measure that an item lacks counts as 0, a bundle counts for all of its items, and a section that
+  asks for nothing adds up to 0. Both ends of a total are included.
+- These are refused even if no forms are asked for: an item's measure beyond a billion either way, a
+  total with neither end or with its least above its most, a total of a measure that no item in the
+  bank has, and two totals of one measure in the same list.
+- The least used items are taken first, unless that would make a repeat, miss a total or leave a gap
+  that no bundle fills, or attempts that had them have failed.
 - Backtracks go first on finding the forms at all, and only those left over go on replacing repeats,
   so a `max_backtracks` of 0 replaces none. A repeat that's met on the way is a dead end. Repeats
   that remain are moved towards the end of the list.
@@ -43,13 +49,17 @@
   too few uses, each item or bundle that can't be on every form counts once, against the rule that
   allows it on the fewest.
 - A request that counting alone rules out is `:impossible` without a search. A count that can't be
-  made up is then named ahead of a topic with too few uses, and that ahead of too much overlap in all.
-  In counting uses, a bundle which doesn't fit the counts has none, and one larger than `max_shared`
-  has one.
+  made up is then named ahead of a topic with too few uses, that ahead of too much overlap in all,
+  and that ahead of a total that's out of reach. In counting uses, a bundle which doesn't fit the
+  counts has none, and one larger than `max_shared` has one.
 - A count can't be made up if no choice of items and bundles adds up to it, once retired items and
   their bundles are left out. That looks at each topic alone, and a bundle counts for the items that it
   has there. Each such count is blamed once. After those, each retired item that kept anything out of
-  such a topic is blamed once, whatever its own topic is, and nothing else is.
+  such a topic is blamed once, whatever its own topic is and even if its bundle was too large anyway.
+  Nothing else is.
+- A total is out of reach if all of the forms together would fall short of it with each topic's places
+  given to its highest items, each as often as it can be used, or would exceed it with the lowest.
+  Each such total is blamed once, and nothing else is.
 - There's one `max_backtracks` for the whole draw, and not one for each form. Each dead end that the
   search goes on from uses one, even if it starts again from several forms back. A very tight request
   may be given up on although forms exist.
