@@ -15,7 +15,11 @@ pub data Item {
   pin: Pin = :free,
   // The most forms that may have this item. It replaces the blueprint's limit.
   max_uses: Size? = none,
+  // Numbers that a total can add up, such as points or seconds. One that's left out counts as 0.
+  measures: Map<Text, Int> = Map(),
 }
+
+const max_measure = 1_000_000_000
 
 pub Item is Json
 
@@ -24,6 +28,7 @@ pub type BankError =
   | duplicate_id(Text)
   | unknown_id(Text)
   | no_such_pinned_choice(Text)
+  | measure_out_of_range(Text)
   | listed_twice(Text)
   | in_two_bundles(Text)
   | bundled_with_enemy(Text)
@@ -35,6 +40,7 @@ BankError is Shown {
       :duplicate_id(id) => "two items have the id {id}"
       :unknown_id(id) => "no item has the id {id}"
       :no_such_pinned_choice(id) => "item {id} pins a choice that it doesn't have"
+      :measure_out_of_range(id) => "item {id} has a measure beyond a billion either way"
       :listed_twice(id) => "item {id} is listed twice in one bundle or group"
       :in_two_bundles(id) => "item {id} is in two bundles"
       :bundled_with_enemy(id) => "item {id} is bundled with an item that it must never meet"
@@ -68,6 +74,10 @@ pub fn Bank.new(
   for item in items {
     if item.pinned_choices.any(choice => choice >= item.choices.size) {
       fail :no_such_pinned_choice(item.id)
+    }
+
+    if item.measures.any((_, value) => value < -max_measure or value > max_measure) {
+      fail :measure_out_of_range(item.id)
     }
   }
 

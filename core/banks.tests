@@ -25,6 +25,18 @@ test "only a choice that exists can be pinned" {
   expect Bank.new([Item { ..item, pinned_choices: [2] }]) fails :no_such_pinned_choice("a")
 }
 
+fn worth(points: Int) -> Item {
+  Item { id: "a", topic: "any", measures: Map.of_pairs([("hard", 1), ("points", points)]) }
+}
+
+test "a measure may be up to a billion either way" {
+  item = worth(each(1_000_000_000, -1_000_000_000))
+  expect Bank.new([item]).items == [item]
+
+  beyond = each(1_000_000_001, -1_000_000_001, Int.max_value(), Int.min_value())
+  expect Bank.new([worth(beyond)]) fails :measure_out_of_range("a")
+}
+
 test "a bundle that no form could show is refused" {
   var items = plain(["a", "b", "c"])
   expect Bank.new(items, [["a", "b"], ["b", "c"]]) fails :in_two_bundles("b")

@@ -1,5 +1,6 @@
 import json
 import variedforms { Bank, Blueprint, Form, Item, Key, Original, Response, draw }
+import ./helpers { asking }
 
 test "a bank and a blueprint can be read from JSON, and the forms can be saved" {
   items = [
@@ -22,4 +23,13 @@ test "a saved key still translates" {
   key = json.decode<Key>(saved)
   expect key.translate(Response { question: 0, choice: 0 }) == Original { item: "pet", choice: 1 }
   expect json.encode(key) == saved
+}
+
+test "an item's measures can be saved, and aren't on its form" {
+  item = json.decode_strict<Item>(`{"id": "pet", "topic": "home", "measures": {"points": -2}}`)
+  expect item.measures.get("points") == -2
+  expect json.decode_strict<Item>(json.encode(item)) == item
+
+  forms = draw(Bank.new([item]), asking([("home", 1)]), 1, seed: 1)
+  expect not json.encode(forms).contains("points")
 }

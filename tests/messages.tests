@@ -28,6 +28,7 @@ test bank_error_text {
   :duplicate_id("a")          => "two items have the id a"
   :unknown_id("a")            => "no item has the id a"
   :no_such_pinned_choice("a") => "item a pins a choice that it doesn't have"
+  :measure_out_of_range("a")  => "item a has a measure beyond a billion either way"
   :listed_twice("a")          => "item a is listed twice in one bundle or group"
   :in_two_bundles("a")        => "item a is in two bundles"
   :bundled_with_enemy("a")    => "item a is bundled with an item that it must never meet"
