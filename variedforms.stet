@@ -24,6 +24,7 @@ pub type BankError = banks.BankError
 pub type Blueprint = blueprints.Blueprint
 pub type Section = blueprints.Section
 pub type Quota = blueprints.Quota
+pub type Total = blueprints.Total
 pub type BlueprintError = blueprints.BlueprintError
 
 pub type Form = forms.Form

@@ -5,8 +5,17 @@ import json { Json }
 // Each form has exactly `count` items of this topic.
 pub data Quota { topic: Text, count: Size }
 
+// What the items' values of a measure add up to is at least `least`, and at most `most`.
+pub data Total { measure: Text, least: Int? = none, most: Int? = none }
+
 // A pinned section keeps its position among the sections, and the others are shuffled around it.
-pub data Section { name: Text, quotas: List<Quota>, is_pinned: Bool = false }
+pub data Section {
+  name: Text,
+  quotas: List<Quota>,
+  is_pinned: Bool = false,
+  // These cover only the section's own questions.
+  totals: List<Total> = [],
+}
 
 // Whether the section has no questions, and so isn't on any form.
 internal fn Section.is_empty(self) -> Bool { @quotas.all(quota => quota.count == 0) }
@@ -18,6 +27,8 @@ pub data Blueprint {
   max_uses: Size? = none,
   // The most items that any two forms may have in common.
   max_shared: Size? = none,
+  // These cover all of a form's questions.
+  totals: List<Total> = [],
 }
 
 pub Blueprint is Json
@@ -27,6 +38,11 @@ pub type BlueprintError =
   | duplicate_topic(Text)
   // The bundle with these ids has topics in two sections, so it couldn't be kept in one piece.
   | bundle_spans_sections(List<Text>)
+  // Each of these holds the measure of the total that's at fault.
+  | total_without_ends(Text)
+  | least_above_most(Text)
+  | unknown_measure(Text)
+  | duplicate_total(Text)
 
 BlueprintError is Shown {
   fn text(self) -> Text {
@@ -34,6 +50,10 @@ BlueprintError is Shown {
       :duplicate_section(name) => "two sections are named {name}"
       :duplicate_topic(topic) => "topic {topic} is counted twice"
       :bundle_spans_sections(ids) => "the bundle of {ids.join(", ")} has topics in two sections"
+      :total_without_ends(measure) => "a total of {measure} has neither a least nor a most"
+      :least_above_most(measure) => "a total of {measure} has its least above its most"
+      :unknown_measure(measure) => "no item has the measure {measure}"
+      :duplicate_total(measure) => "one list has two totals of {measure}"
     }
   }
 }

@@ -3,6 +3,7 @@
 import ./banks { Bank }
 import ./blame { Rule }
 import ./blueprints { Blueprint, BlueprintError }
+import ./totals { check_totals }
 
 // Topics, units and rules refer to each other by their positions in these lists.
 pub data Plan { topics: List<Topic>, units: List<Unit>, rules: List<Rule>, max_shared: Size? }
@@ -74,6 +75,7 @@ pub fn Plan.new(bank: Bank, blueprint: Blueprint) -> Plan fails BlueprintError {
     }
   }
 
+  check_totals(bank, blueprint)
   plan
 }
 

@@ -1,8 +1,12 @@
-import variedforms { Bank, Blocked, Blueprint, Form, Item, Quota, Section, draw }
+import variedforms { Bank, Blocked, Blueprint, Form, Item, Quota, Section, Total, draw }
 
 // Makes items with ids such as "maps0" and "maps1".
 pub fn items_on(topic: Str, count: Size) -> List<Item> {
   List.filled_by(count, at => Item { id: "{topic}{at}", topic })
+}
+
+pub fn measured(id: Str, topic: Str, measure: Text, value: Int) -> Item {
+  Item { id, topic, measures: Map.of_pairs([(measure, value)]) }
 }
 
 // Makes a bank on maps that has so many bundles of each size. A bundle of one is a single item.
@@ -28,6 +32,8 @@ pub fn asking(
   quotas = counts.map(((topic, count)) => Quota { topic, count })
   Blueprint { sections: [Section { name: "All", quotas }], max_uses, max_shared }
 }
+
+pub fn exactly(measure: Str, value: Int) -> Total { Total { measure, least: value, most: value } }
 
 pub fn ids_of(form: Form) -> List<Text> { form.key.entries.map(entry => entry.item) }
 

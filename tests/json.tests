@@ -1,5 +1,5 @@
 import json
-import variedforms { Bank, Blueprint, Form, Item, Key, Original, Response, draw }
+import variedforms { Bank, Blueprint, Form, Item, Key, Original, Response, Total, draw }
 import ./helpers { asking }
 
 test "a bank and a blueprint can be read from JSON, and the forms can be saved" {
@@ -32,4 +32,13 @@ test "an item's measures can be saved, and aren't on its form" {
 
   forms = draw(Bank.new([item]), asking([("home", 1)]), 1, seed: 1)
   expect not json.encode(forms).contains("points")
+}
+
+test "totals can be saved, for the form and for a section" {
+  section = `{"name": "Home", "quotas": [], "totals": [{"measure": "hard", "most": 0}]}`
+  totals = `[{"measure": "points", "least": -1, "most": 9}]`
+  blueprint = json.decode_strict<Blueprint>("\{\"sections\": [{section}], \"totals\": {totals}}")
+  expect blueprint.sections[0].totals == [Total { measure: "hard", most: 0 }]
+  expect blueprint.totals == [Total { measure: "points", least: -1, most: 9 }]
+  expect json.decode_strict<Blueprint>(json.encode(blueprint)) == blueprint
 }

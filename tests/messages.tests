@@ -39,6 +39,10 @@ test blueprint_error_text {
   :duplicate_section("A")            => "two sections are named A"
   :duplicate_topic("maps")           => "topic maps is counted twice"
   :bundle_spans_sections(["a", "b"]) => "the bundle of a, b has topics in two sections"
+  :total_without_ends("points")      => "a total of points has neither a least nor a most"
+  :least_above_most("points")        => "a total of points has its least above its most"
+  :unknown_measure("pionts")         => "no item has the measure pionts"
+  :duplicate_total("points")         => "one list has two totals of points"
 }
 
 test "a response that's refused is described by its positions" {
