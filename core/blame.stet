@@ -12,6 +12,9 @@ pub type Rule =
   // The limit on reuse that the item with this id has for itself.
   | item_max_uses(Text)
   | max_shared
+  // The whole form's total of this measure.
+  | total(Text)
+  | section_total(section: Text, measure: Text)
 
 Rule is Shown {
   fn text(self) -> Text {
@@ -22,6 +25,8 @@ Rule is Shown {
       :max_uses => "the limit on reuse (max_uses)"
       :item_max_uses(id) => "the limit on reuse of item {id}"
       :max_shared => "the limit on items that two forms share (max_shared)"
+      :total(measure) => "the total of {measure}"
+      :section_total(section, measure) => "the total of {measure} in section {section}"
     }
   }
 }

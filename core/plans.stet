@@ -3,10 +3,16 @@
 import ./banks { Bank }
 import ./blame { Rule }
 import ./blueprints { Blueprint, BlueprintError }
-import ./totals { check_totals }
+import ./totals { Budget, add_totals }
 
-// Topics, units and rules refer to each other by their positions in these lists.
-pub data Plan { topics: List<Topic>, units: List<Unit>, rules: List<Rule>, max_shared: Size? }
+// Topics, units, rules and budgets refer to each other by their positions in these lists.
+pub data Plan {
+  topics: List<Topic>,
+  units: List<Unit>,
+  rules: List<Rule>,
+  max_shared: Size?,
+  budgets: List<Budget> = [],
+}
 
 // The positions of the two rules that every plan has.
 pub const max_uses_rule = 0
@@ -75,7 +81,7 @@ pub fn Plan.new(bank: Bank, blueprint: Blueprint) -> Plan fails BlueprintError {
     }
   }
 
-  check_totals(bank, blueprint)
+  add_totals(edit plan, bank, blueprint, facts.map(fact => fact.topic))
   plan
 }
 
@@ -87,7 +93,7 @@ type ItemFacts {
   is_bundled: Bool = false,
 }
 
-fn Plan.add_rule(edit self, take rule: Rule) -> Size {
+pub fn Plan.add_rule(edit self, take rule: Rule) -> Size {
   @rules.push(rule)
   @rules.size - 1
 }
@@ -164,6 +170,11 @@ pub fn Plan.supply_of(self, topic: Size) -> Int {
 // How many of the unit's items the topic has.
 pub fn Unit.amount_of(self, topic: Size) -> Size {
   @amounts.first_where(amount => amount.topic == topic)?.count else 0
+}
+
+// How many of so many more forms the unit can be on, if it has been on `used` already.
+pub fn Unit.uses_left(self, used: Size, form_count: Size) -> Size {
+  if @limit is some(limit) { min(limit.max_uses - used, form_count) } else { form_count }
 }
 
 fn ids_of(bank: Bank, items: [Size]) -> List<Text> { items.map(item => bank.items[item].id) }

@@ -2,6 +2,7 @@
 
 import ./fills { can_fill }
 import ./plans { Plan, max_shared_rule }
+import ./totals { Budget, least_cost }
 
 // Returns the rules that leave too few items, or an empty list if counting alone shows nothing
 // wrong. A rule is listed once for each time that it's to be blamed.
@@ -20,7 +21,19 @@ pub fn find_shortage(plan: Plan, form_count: Size) -> List<Size> {
   }
 
   if rules.is_empty() and must_overlap_too_much(plan, form_count) { rules.push(max_shared_rule) }
-  rules
+  if not rules.is_empty() { return rules }
+
+  // A total is listed at most once, since no sum is both too low and too high.
+  plan.budgets.filter(budget => is_out_of_reach(plan, budget, form_count)).map(each => each.rule)
+}
+
+fn is_out_of_reach(plan: Plan, budget: Budget, form_count: Size) -> Bool {
+  cost = budget.price_lists.sum(list => {
+    places = i128(form_count) * plan.topics[list.topic].count
+    least_cost(list.offers, places, unit => plan.units[unit].uses_left(0, form_count))
+  })
+
+  cost > budget.limit * form_count
 }
 
 // Returns each count that its topic's units can't add up to without the retired ones, and then the
@@ -43,8 +56,7 @@ pub fn spare_uses(plan: Plan, topic: Size, form_count: Size, uses_of: fn(Size) -
   var spare = -i128(form_count) * plan.topics[topic].count
   for number in plan.topics[topic].pool {
     unit = plan.units[number]
-    left = if unit.limit is some(limit) { limit.max_uses - uses_of(number) } else { form_count }
-    spare += i128(min(left, form_count)) * unit.amount_of(topic)
+    spare += i128(unit.uses_left(uses_of(number), form_count)) * unit.amount_of(topic)
   }
 
   spare

@@ -2,8 +2,9 @@
 // from the request alone, and finds what an item can do by trying its bundle on form after form.
 
 import random
-import ./blueprints { Quota }
-import /tests/requests { Request, random_request }
+import ./blame { Rule }
+import ./blueprints { Quota, Total }
+import /tests/requests { Request, random_request, with_random_totals }
 
 // Whether a bundle could be on this many forms, whatever else they had.
 fn Request.allows_uses(self, bundle: [Text], uses: Int) -> Bool {
@@ -59,4 +60,68 @@ test "counting relies on each item for as many forms as it could be on, and no m
   }
 
   expect 2000 < short < 8000
+}
+
+// Every use that the topic's items have, as a value of the measure, from the lowest to the highest.
+fn Request.uses_by_value(self, topic: Str, measure: Str) -> List<Int> {
+  var values = List<Int>()
+  for item in @items.filter(item => item.topic == topic) {
+    for uses in 1..=@count {
+      if @allows_uses(@bundle_of(item.id), uses) { values.push(item.measures.get(measure) else 0) }
+    }
+  }
+
+  values.sorted()
+}
+
+fn Request.can_reach(self, total: Total, quotas: [Quota]) -> Bool {
+  var lowest = 0, highest = 0
+  for quota in quotas {
+    values = @uses_by_value(quota.topic, total.measure)
+    lowest += values.first_items(@count * quota.count).sum()
+    highest += values.last_items(@count * quota.count).sum()
+  }
+
+  not (total.least is some(least) and highest < least * @count)
+    and not (total.most is some(most) and lowest > most * @count)
+}
+
+fn Request.totals_out_of_reach(self) -> List<Rule> {
+  var rules = List<Rule>()
+  quotas = @blueprint.sections.flat_map(section => section.quotas)
+  for total in @blueprint.totals {
+    if not @can_reach(total, quotas) { rules.push(:total(total.measure)) }
+  }
+
+  for section in @blueprint.sections {
+    for total in section.totals {
+      if not @can_reach(total, section.quotas) {
+        rules.push(:section_total(section.name, total.measure))
+      }
+    }
+  }
+
+  rules
+}
+
+fn Request.shortage(self) -> List<Rule> {
+  plan = Plan.new(@bank(), @blueprint)
+  find_shortage(plan, @count).map(rule => plan.rules[rule])
+}
+
+test "each total that's out of reach is blamed once, unless there's another shortage" {
+  set_time_limit(120s)
+  var rng = random.new(1), out_of_reach = 0
+  for _ in 0..10_000 {
+    plain = random_request(edit rng)
+    request = with_random_totals(plain, edit rng)
+    if plain.shortage().is_empty() {
+      expect request.shortage() == request.totals_out_of_reach()
+      if not request.shortage().is_empty() { out_of_reach += 1 }
+    } else {
+      expect request.shortage() == plain.shortage()
+    }
+  }
+
+  expect out_of_reach > 500
 }

@@ -1,14 +1,42 @@
-// Limits on what a form's measures add up to.
+// Restates each end of a total as a budget, so that a least and a most can be treated alike.
+//
+// A form has a fixed number of items in each topic. So it does best by an end if they're all as
+// good as their topic's best, and an item's cost is how far it falls short of that. A form meets
+// the end exactly when its costs, which are never negative, add up to no more than the budget's
+// limit.
 
 import ./banks { Bank }
+import ./blame { Rule }
 import ./blueprints { Blueprint, BlueprintError, Total }
+import ./plans { Plan }
 
-pub fn check_totals(bank: Bank, blueprint: Blueprint) fails BlueprintError {
-  check_list(bank, blueprint.totals)
-  for section in blueprint.sections { check_list(bank, section.totals) }
+// It has a price list for each topic that it covers. Both ends of a total have the same rule.
+pub data Budget { rule: Size, limit: i128, price_lists: List<PriceList> }
+
+// There's an offer for each of the topic's items, from the cheapest to the dearest.
+pub data PriceList { topic: Size, offers: List<Offer> }
+pub data Offer { unit: Size, cost: Int }
+
+// The plan has to have its units already. `topic_of` gives each item's topic.
+pub fn add_totals(edit plan: Plan, bank: Bank, blueprint: Blueprint, topic_of: [Size])
+    fails BlueprintError {
+  topics = List<Size>.filled_by(plan.topics.size, topic => topic)
+  asked = topics.filter(topic => not plan.topics[topic].pool.is_empty())
+  check_totals(bank, blueprint.totals)
+  for total in blueprint.totals {
+    add_total(edit plan, bank, topic_of, total, :total(total.measure), asked)
+  }
+
+  for number, section in blueprint.sections {
+    check_totals(bank, section.totals)
+    for total in section.totals {
+      own = asked.filter(topic => plan.topics[topic].section == number)
+      add_total(edit plan, bank, topic_of, total, :section_total(section.name, total.measure), own)
+    }
+  }
 }
 
-fn check_list(bank: Bank, totals: [Total]) fails BlueprintError {
+fn check_totals(bank: Bank, totals: [Total]) fails BlueprintError {
   var seen = Set<Text>()
   for total in totals {
     measure = total.measure
@@ -20,4 +48,50 @@ fn check_list(bank: Bank, totals: [Total]) fails BlueprintError {
     if not bank.items.any(item => item.measures.has(measure)) { fail :unknown_measure(measure) }
     if not seen.put(measure) { fail :duplicate_total(measure) }
   }
+}
+
+fn add_total(
+  edit plan: Plan,
+  bank: Bank,
+  topic_of: [Size],
+  total: Total,
+  take name: Rule,
+  topics: [Size],
+) {
+  rule = plan.add_rule(name)
+
+  // To be at least some value is to be at most its opposite, once every sign is changed.
+  for (sign, end) in [(-1, total.least), (1, total.most)] {
+    var budget = Budget { rule, limit: i128(end else continue) * sign, price_lists: [] }
+    for topic in topics {
+      var offers = List<Offer>()
+      for unit in plan.topics[topic].pool {
+        for item in plan.units[unit].items {
+          value = bank.items[item].measures.get(total.measure) else 0
+          if topic_of[item] == topic { offers.push(Offer { unit, cost: sign * value }) }
+        }
+      }
+
+      offers.sort_by_int(offer => offer.cost)
+      best = offers[0].cost
+      for edit offer in offers { offer.cost -= best }
+      budget.limit -= i128(best) * plan.topics[topic].count
+      budget.price_lists.push(PriceList { topic, offers })
+    }
+
+    plan.budgets.push(budget)
+  }
+}
+
+// The least that so many places can cost, if each offer fills no more than its unit has uses.
+pub fn least_cost(offers: [Offer], places: i128, uses_left: fn(Size) -> Size) -> i128 {
+  var total: i128 = 0, left = places
+  for offer in offers {
+    if left == 0 { break }
+    taken = min(left, i128(uses_left(offer.unit)))
+    total += taken * offer.cost
+    left -= taken
+  }
+
+  total
 }

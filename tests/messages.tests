@@ -8,12 +8,14 @@ fn bank_error_text(error: BankError) -> Text { "{error}" }
 fn blueprint_error_text(error: BlueprintError) -> Text { "{error}" }
 
 test rule_text {
-  :quota("maps")              => "the count for topic maps"
-  :bundle(["a", "b"])         => "the bundle of a, b"
-  :never_together(["a", "b"]) => "the rule that keeps a, b apart"
-  :max_uses                   => "the limit on reuse (max_uses)"
-  :item_max_uses("a")         => "the limit on reuse of item a"
-  :max_shared                 => "the limit on items that two forms share (max_shared)"
+  :quota("maps")                => "the count for topic maps"
+  :bundle(["a", "b"])           => "the bundle of a, b"
+  :never_together(["a", "b"])   => "the rule that keeps a, b apart"
+  :max_uses                     => "the limit on reuse (max_uses)"
+  :item_max_uses("a")           => "the limit on reuse of item a"
+  :max_shared                   => "the limit on items that two forms share (max_shared)"
+  :total("points")              => "the total of points"
+  :section_total("A", "points") => "the total of points in section A"
 }
 
 test "a search that gave up doesn't say that no forms exist" {

@@ -1,7 +1,7 @@
 // Makes small random requests, with every kind of rule and pin.
 
 import random { Rng }
-import variedforms { Bank, Blueprint, Item, Pin, Quota, Section }
+import variedforms { Bank, Blueprint, Item, Pin, Quota, Section, Total }
 
 pub data Request {
   items: List<Item>,
@@ -113,6 +113,49 @@ pub fn lumpy_request(edit rng: Rng) -> Request {
   sections = [Section { name: "All", quotas }]
   blueprint = Blueprint { sections, max_uses: maybe_below(3, edit rng) }
   Request { items, bundles, groups: [], blueprint, count: rng.between(1, 4) }
+}
+
+// Gives most items two measures, and sets totals near what some choice of the items adds up to.
+pub fn with_random_totals(take request: Request, edit rng: Rng) -> Request {
+  for at, edit item in request.items {
+    if at == 0 or rng.chance(0.9) { item.measures["points"] = rng.between(-2, 4) }
+    if at == 0 or rng.chance(0.4) { item.measures["hard"] = 1 }
+  }
+
+  var form = List<Item>()
+  for edit section in request.blueprint.sections {
+    var part = List<Item>()
+    for quota in section.quotas {
+      part.extend(rng.sample(request.items.filter(item => item.topic == quota.topic), quota.count))
+    }
+
+    section.totals = random_totals(part, 0.2, edit rng)
+    form.extend(part)
+  }
+
+  request.blueprint.totals = random_totals(form, 0.6, edit rng)
+  request
+}
+
+fn random_totals(items: [Item], chance: F64, edit rng: Rng) -> List<Total> {
+  var totals = List<Total>()
+  measures: [Str] = ["points", "hard"]
+  for measure in measures {
+    if not rng.chance(chance) { continue }
+    near = sum_of(items, measure) + if rng.chance(0.2) { rng.between(-2, 2) } else { 0 }
+    totals.push(match rng.below(4) {
+      0 => Total { measure, least: near }
+      1 => Total { measure, most: near }
+      2 => Total { measure, least: near, most: near }
+      else => Total { measure, least: near - 1, most: near + 1 }
+    })
+  }
+
+  totals
+}
+
+pub fn sum_of(items: [Item], measure: Str) -> Int {
+  items.sum(item => item.measures.get(measure) else 0)
 }
 
 fn maybe_below(limit: Int, edit rng: Rng) -> Size? {

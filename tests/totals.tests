@@ -1,7 +1,7 @@
 // Totals on banks that are small enough to work out by hand.
 
-import variedforms { Bank, Blueprint, BlueprintError, Item, Total, draw }
-import ./helpers { asking, exactly, measured }
+import variedforms { Bank, Blueprint, BlueprintError, Item, Quota, Rule, Section, Total, draw }
+import ./helpers { asking, blockage, exactly, measured }
 
 // Items a to e are worth 1 to 5 points.
 fn small_items() -> List<Item> {
@@ -10,6 +10,35 @@ fn small_items() -> List<Item> {
 }
 
 fn two_with(totals: [Total]) -> Blueprint { Blueprint { ..asking([("maps", 2)]), totals } }
+
+fn at_least(measure: Str, least: Int) -> Total { Total { measure, least } }
+fn at_most(measure: Str, most: Int) -> Total { Total { measure, most } }
+
+// Each item takes as many minutes as its number.
+fn timed_bank() -> Bank {
+  topics: [Str] = ["x", "y"]
+  Bank.new(
+    topics.flat_map(topic => [1, 2, 3].map(n => measured("{topic}{n}", topic, "minutes", n)))
+  )
+}
+
+fn timed_blueprint(least_in_one: Int) -> Blueprint {
+  one = Section { name: "One", quotas: [Quota { topic: "x", count: 1 }] }
+  two = Section { name: "Two", quotas: [Quota { topic: "y", count: 1 }] }
+  Blueprint {
+    sections: [Section { ..one, totals: [at_least("minutes", least_in_one)] }, two],
+    totals: [exactly("minutes", 4)],
+  }
+}
+
+fn signed_bank() -> Bank {
+  Bank.new([
+    measured("p", "maps", "difficulty", -2),
+    Item { id: "q", topic: "maps" },
+    measured("r", "maps", "difficulty", 2),
+    measured("s", "maps", "difficulty", 3),
+  ])
+}
 
 fn expect_refused(totals: [Total], expected: BlueprintError) {
   var in_section = two_with([])
@@ -34,4 +63,47 @@ test "a measure is known if any item has it, and the form and a section may both
   var blueprint = two_with([exactly("hard", 0), exactly("points", 6)])
   blueprint.sections[0].totals = [exactly("points", 6)]
   expect draw(bank, blueprint, 1, seed: 1).size == 1
+}
+
+fn expect_ruled_out(bank: Bank, blueprint: Blueprint, count: Size, rule: Rule) {
+  blocked = blockage(bank, blueprint, count, max_backtracks: 0) else panic("it found forms")
+  expect blocked.outcome == :impossible
+  expect blocked.blames.map(blame => (blame.rule, blame.times)) == [(rule, 1)]
+}
+
+test "counting rules out a total that the best items can't reach, as often as they can be used" {
+  var items = small_items()
+  expect_ruled_out(Bank.new(items), two_with([at_least("points", 10)]), 1, :total("points"))
+  expect_ruled_out(signed_bank(), two_with([at_most("difficulty", -3)]), 1, :total("difficulty"))
+
+  eight = two_with([at_least("points", 8)])
+  expect_ruled_out(Bank.new(items), Blueprint { ..eight, max_uses: 1 }, 2, :total("points"))
+  items[4].max_uses = 0
+  expect_ruled_out(Bank.new(items), eight, 1, :total("points"))
+}
+
+test "a section's total is named with its section, even one that asks for nothing" {
+  expect_ruled_out(timed_bank(), timed_blueprint(4), 2, :section_total("One", "minutes"))
+
+  var blueprint = timed_blueprint(2)
+  blueprint.sections.push(Section { name: "Three", quotas: [], totals: [at_least("minutes", 1)] })
+  expect_ruled_out(timed_bank(), blueprint, 2, :section_total("Three", "minutes"))
+}
+
+test "no forms need no total, and a count that can't be made up is named ahead of one" {
+  bank = Bank.new(small_items())
+  expect draw(bank, two_with([at_least("points", 10)]), 0, seed: 1, max_backtracks: 0).is_empty()
+
+  six = Blueprint { ..asking([("maps", 6)]), totals: [at_least("points", 100)] }
+  expect_ruled_out(bank, six, 1, :quota("maps"))
+}
+
+test "the largest ends and counts are counted without overflow" {
+  bank = Bank.new([-1, 1].map(sign => measured("{sign}", "maps", "points", sign * 1_000_000_000)))
+  total = each(at_least("points", Int.max_value()), at_most("points", Int.min_value()))
+  expect_ruled_out(bank, two_with([total]), 1 << 56, :total("points"))
+
+  huge = Blueprint { ..asking([("maps", 1 << 56)]), totals: [total] }
+  expect_ruled_out(bank, huge, 1 << 56, :quota("maps"))
+  expect draw(bank, huge, 0, seed: 1).is_empty()
 }
