@@ -2,7 +2,7 @@
 // Each rule is stated as a spec function, and its check is proved to accept only what meets it.
 
 import ./banks { Bank }
-import ./blueprints { Blueprint, Quota }
+import ./blueprints { Blueprint, Quota, Section, Total }
 import ./forms { Form }
 import ./placement { check_placement, is_well_placed }
 
@@ -28,6 +28,7 @@ pub spec fn is_valid_form(bank: Bank, blueprint: Blueprint, items: [Size]) -> Bo
   (every item in items { item < bank.items.size })
     and has_no_repeats(items)
     and meets_quotas(bank, blueprint, items)
+    and meets_totals(bank, blueprint, items)
     and (every bundle in bank.bundles { is_whole_or_absent(bundle, items) })
     and every group in bank.never_together { group.count(item => items.has(item)) <= 1 }
 }
@@ -51,6 +52,21 @@ pub spec fn meets_quotas(bank: Bank, blueprint: Blueprint, items: [Size]) -> Boo
     }
 }
 
+// A section's questions are those whose topics it counts (placement.has_own_sections).
+pub spec fn meets_totals(bank: Bank, blueprint: Blueprint, items: [Size]) -> Bool {
+  (every total in blueprint.totals { is_within(total, bank, items) })
+    and every section in blueprint.sections {
+      every total in section.totals {
+        is_within(total, bank, items.filter(item => is_in(bank, item, section)))
+      }
+    }
+}
+
+pub spec fn is_within(total: Total, bank: Bank, items: [Size]) -> Bool {
+  sum = items.sum(item => bank.items.get(item)?.measures.get(total.measure) else 0)
+  (if total.least is some(least) { least <= sum }) and if total.most is some(most) { sum <= most }
+}
+
 pub spec fn is_whole_or_absent(bundle: [Size], items: [Size]) -> Bool {
   (every item in bundle { not items.has(item) })
     or any start in 0..items.size { is_run_at(start, bundle, items) }
@@ -65,6 +81,7 @@ fn check_form(bank: Bank, blueprint: Blueprint, items: [Size]) -> Bool {
 
   is_on_form = marks(bank, items) else return false
   check_quotas(bank, blueprint, items)
+    and check_totals(bank, blueprint, items)
     and bank.bundles.all(bundle => check_bundle(bundle, items, is_on_form))
     and bank.never_together.all(group => count_marked(group, items, is_on_form) <= 1)
 }
@@ -112,6 +129,28 @@ fn check_quotas(bank: Bank, blueprint: Blueprint, items: [Size]) -> Bool {
 
 fn is_for(bank: Bank, item: Size, quota: Quota) -> Bool {
   bank.items.get(item)?.topic == quota.topic
+}
+
+fn check_totals(bank: Bank, blueprint: Blueprint, items: [Size]) -> Bool {
+  claim if result { meets_totals(bank, blueprint, items) }
+
+  blueprint.totals.all(total => check_total(total, bank, items))
+    and blueprint.sections.all(section => {
+      section.totals.all(total => {
+        check_total(total, bank, items.filter(item => is_in(bank, item, section)))
+      })
+    })
+}
+
+fn is_in(bank: Bank, item: Size, section: Section) -> Bool {
+  section.quotas.any(quota => is_for(bank, item, quota))
+}
+
+fn check_total(total: Total, bank: Bank, items: [Size]) -> Bool {
+  claim result == is_within(total, bank, items)
+
+  sum = items.sum(item => bank.items.get(item)?.measures.get(total.measure) else 0)
+  (total.least else sum) <= sum <= (total.most else sum)
 }
 
 fn check_bundle(bundle: [Size], items: [Size], is_on_form: [Bool]) -> Bool {

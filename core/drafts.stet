@@ -29,6 +29,8 @@ pub type Draft {
   shared: List<Size>,
   // For each topic, how many scarce items it can take and still leave enough for the later forms.
   spare: List<i128>,
+  // For each budget, how much of it is left.
+  funds: List<i128>,
 }
 
 pub fn Draft.new(plan: Plan, form_count: Size, take earlier_uses: List<Size>? = none) -> Draft {
@@ -43,6 +45,7 @@ pub fn Draft.new(plan: Plan, form_count: Size, take earlier_uses: List<Size>? = 
     is_group_used: List.filled(plan.rules.size, false),
     shared: [],
     spare: [],
+    funds: plan.budgets.map(budget => budget.limit),
   }
 
   draft.count_spare(plan)
@@ -82,7 +85,8 @@ pub fn Draft.obstacle(self, plan: Plan, number: Size) -> Size? {
     }
   }
 
-  none
+  too_dear = try unit.costs.first_where(cost => cost.amount > @funds[cost.budget])
+  plan.budgets[too_dear.budget].rule
 }
 
 // Scores a unit by how far the finished forms that have it are above the overlap that's expected by
@@ -194,6 +198,7 @@ fn Draft.undo(edit self, plan: Plan) -> Decision? {
 fn Draft.count_unit(edit self, plan: Plan, number: Size, change: Int) {
   unit = plan.units[number]
   for amount in unit.amounts { @needs[amount.topic] -= change * amount.count }
+  for cost in unit.costs { @funds[cost.budget] -= change * cost.amount }
   for group in unit.groups { @is_group_used[group] = change > 0 }
   if plan.max_shared is not none {
     for form in @holders[number] { @shared[form] += change * unit.items.size }

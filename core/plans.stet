@@ -3,7 +3,7 @@
 import ./banks { Bank }
 import ./blame { Rule }
 import ./blueprints { Blueprint, BlueprintError }
-import ./totals { Budget, add_totals }
+import ./totals { Budget, Cost, add_totals }
 
 // Topics, units, rules and budgets refer to each other by their positions in these lists.
 pub data Plan {
@@ -35,6 +35,8 @@ pub data Unit {
   limit: Limit?,
   // The limits of its retired items, which are those whose own max_uses is 0.
   retired: List<Size>,
+  // What it takes from each budget that covers its section.
+  costs: List<Cost> = [],
 }
 
 pub data Amount { topic: Size, count: Size }

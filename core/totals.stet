@@ -17,6 +17,9 @@ pub data Budget { rule: Size, limit: i128, price_lists: List<PriceList> }
 pub data PriceList { topic: Size, offers: List<Offer> }
 pub data Offer { unit: Size, cost: Int }
 
+// What all of a unit's items cost one budget.
+pub data Cost { budget: Size, amount: Int }
+
 // The plan has to have its units already. `topic_of` gives each item's topic.
 pub fn add_totals(edit plan: Plan, bank: Bank, blueprint: Blueprint, topic_of: [Size])
     fails BlueprintError {
@@ -79,8 +82,21 @@ fn add_total(
       budget.price_lists.push(PriceList { topic, offers })
     }
 
-    plan.budgets.push(budget)
+    add_budget(edit plan, budget)
   }
+}
+
+fn add_budget(edit plan: Plan, take budget: Budget) {
+  number = plan.budgets.size
+  for list in budget.price_lists {
+    for offer in list.offers {
+      edit costs = plan.units[offer.unit].costs
+      if costs.last()?.budget != number { costs.push(Cost { budget: number, amount: 0 }) }
+      costs[costs.size - 1].amount += offer.cost
+    }
+  }
+
+  plan.budgets.push(budget)
 }
 
 // The least that so many places can cost, if each offer fills no more than its unit has uses.

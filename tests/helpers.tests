@@ -37,6 +37,11 @@ pub fn exactly(measure: Str, value: Int) -> Total { Total { measure, least: valu
 
 pub fn ids_of(form: Form) -> List<Text> { form.key.entries.map(entry => entry.item) }
 
+// Each form's ids, in order and run together.
+pub fn spelled(forms: [Form]) -> List<Text> {
+  forms.map(form => ids_of(form).sorted().join("")).sorted()
+}
+
 // Two forms are the same if they have the same items, in whatever order.
 pub fn count_different(forms: [Form]) -> Size {
   Set.of(forms.map(form => form.items.sorted())).size

@@ -2,9 +2,11 @@
 // from the rules in NOTES.md, and calls none of the package's code.
 
 import random
-import variedforms { Blocked, Form, Pin, Response, draw }
-import ./helpers { count_different, ids_of }
-import ./requests { Request, crowded_request, random_request, roomy_request }
+import variedforms { Blocked, Form, Item, Pin, Response, Total, draw }
+import ./helpers { blockage, count_different, ids_of }
+import ./requests {
+  Request, crowded_request, random_request, roomy_request, sum_of, with_random_totals,
+}
 
 fn Request.allows_form(self, ids: [Text]) -> Bool {
   quotas = @blueprint.sections.flat_map(section => section.quotas)
@@ -13,6 +15,19 @@ fn Request.allows_form(self, ids: [Text]) -> Bool {
     and quotas.all(quota => chosen.count(item => item.topic == quota.topic) == quota.count)
     and @bundles.all(bundle => bundle.all(id => ids.has(id)) or not bundle.any(id => ids.has(id)))
     and @groups.all(group => group.count(id => ids.has(id)) <= 1)
+    and are_met(@blueprint.totals, chosen)
+    and @blueprint.sections.all(section => {
+      own = chosen.filter(item => section.quotas.any(quota => quota.topic == item.topic))
+      are_met(section.totals, own)
+    })
+}
+
+fn are_met(totals: [Total], items: [Item]) -> Bool {
+  totals.all(total => {
+    sum = sum_of(items, total.measure)
+    not (total.least is some(least) and sum < least)
+      and not (total.most is some(most) and sum > most)
+  })
 }
 
 fn Request.allows_next(self, earlier: [List<Text>], ids: [Text]) -> Bool {
@@ -122,8 +137,24 @@ fn check_blocked(request: Request, blocked: Blocked) {
   blamed = blocked.blames.map(blame => blame.rule)
   var looser = copy request
   looser.groups.retain(group => blamed.has(:never_together(group)))
-  if not blamed.has(:max_shared) { looser.blueprint.max_shared = none }
+  if not blamed.has(:max_shared) and not has_total_out_of_reach(request) {
+    looser.blueprint.max_shared = none
+  }
+
+  looser.blueprint.totals.retain(total => blamed.has(:total(total.measure)))
+  for edit section in looser.blueprint.sections {
+    name = copy section.name
+    section.totals.retain(total => blamed.has(:section_total(name, total.measure)))
+  }
+
   expect not is_possible(looser)
+}
+
+// Such a total is blamed alone, although the uses that were counted can depend on max_shared.
+fn has_total_out_of_reach(request: Request) -> Bool {
+  blockage(request.bank(), request.blueprint, request.count, max_backtracks: 0) is some(blocked)
+    and blocked.outcome == :impossible
+    and blocked.blames.all(blame => blame.rule is :total(_) | :section_total(_, _))
 }
 
 // Returns whether forms were found.
@@ -161,6 +192,22 @@ test "it holds too when there are about as many forms as the bank can give" {
   }
 
   expect found > 150
+}
+
+test "it holds with totals, for the form and for its sections" (seed: Int) {
+  var rng = random.new(seed)
+  _ = check(with_random_totals(random_request(edit rng), edit rng), seed)
+}
+
+test "it holds with totals for a fixed run of requests, some of them crowded" {
+  set_time_limit(120s)
+  var rng = random.new(1), found = 0
+  for seed in 0..3000 {
+    plain = if seed % 10 == 0 { crowded_request(edit rng) } else { random_request(edit rng) }
+    if check(with_random_totals(plain, edit rng), seed) { found += 1 }
+  }
+
+  expect 400 < found < 2500
 }
 
 test "longer forms follow the rules too, with their sections and pins in place" {

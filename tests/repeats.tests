@@ -1,14 +1,9 @@
 // Forms differ whenever the rules let them.
 
 import variedforms { Bank, Form, Item, draw }
-import ./helpers { asking, count_different, ids_of, items_on }
+import ./helpers { asking, count_different, items_on, spelled }
 
 const letters: [Str] = ["a", "b", "c", "d", "e"]
-
-// Each form's ids, in order and run together.
-fn spelled(forms: [Form]) -> List<Text> {
-  forms.map(form => ids_of(form).sorted().join("")).sorted()
-}
 
 fn uses_of(item: Size, forms: [Form]) -> Int { forms.count(form => form.items.has(item)) }
 

@@ -1,7 +1,7 @@
 // Totals on banks that are small enough to work out by hand.
 
 import variedforms { Bank, Blueprint, BlueprintError, Item, Quota, Rule, Section, Total, draw }
-import ./helpers { asking, blockage, exactly, measured }
+import ./helpers { asking, blockage, exactly, measured, spelled }
 
 // Items a to e are worth 1 to 5 points.
 fn small_items() -> List<Item> {
@@ -106,4 +106,42 @@ test "the largest ends and counts are counted without overflow" {
   huge = Blueprint { ..asking([("maps", 1 << 56)]), totals: [total] }
   expect_ruled_out(bank, huge, 1 << 56, :quota("maps"))
   expect draw(bank, huge, 0, seed: 1).is_empty()
+}
+
+test "only two forms are worth exactly 6, so a third is one of them again" {
+  bank = Bank.new(small_items())
+  seed = each(0..50)
+  expect spelled(draw(bank, two_with([exactly("points", 6)]), 2, seed)) == ["ae", "bd"]
+
+  three = spelled(draw(bank, two_with([exactly("points", 6)]), 3, seed))
+  expect three == ["ae", "ae", "bd"] or three == ["ae", "bd", "bd"]
+}
+
+test "a total is met along with bundles and enemies" {
+  bank = Bank.new(small_items(), [["a", "b"]], [["c", "d"]])
+  expect spelled(draw(bank, two_with([at_most("points", 8)]), 2, seed: each(0..50))) == ["ab", "ce"]
+}
+
+test "a section's total and the form's are both met" {
+  expect spelled(draw(timed_bank(), timed_blueprint(2), 2, seed: each(0..50))) == ["x2y2", "x3y1"]
+}
+
+test "a measure may be negative, and counts as 0 for an item that lacks it" {
+  seed = each(0..50)
+  expect spelled(draw(signed_bank(), two_with([exactly("difficulty", 0)]), 2, seed)) == ["pr", "pr"]
+  expect spelled(draw(signed_bank(), two_with([at_most("difficulty", -1)]), 2, seed))
+    == ["pq", "pq"]
+}
+
+// The forms are those that were drawn before there were any totals.
+test "without totals, a seed gives the forms that it always has, whatever the measures" {
+  var items = List.filled_by(12, at => Item { id: "{at}", topic: "{at % 2}" })
+  if each(false, true) {
+    for at, edit item in items { item.measures["points"] = at }
+  }
+
+  bank = Bank.new(items, [["0", "2"]], [["1", "3"], ["4", "5"]])
+  forms = draw(bank, asking([("0", 2), ("1", 2)], max_uses: 2, max_shared: 2), 6, seed: 3)
+  expect forms.map(form => form.items)
+    == [[10, 7, 4, 9], [3, 8, 5, 6], [11, 0, 2, 1], [1, 9, 8, 6], [4, 11, 10, 3], [5, 0, 2, 7]]
 }
