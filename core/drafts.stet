@@ -31,6 +31,9 @@ pub type Draft {
   spare: List<i128>,
   // For each budget, how much of it is left.
   funds: List<i128>,
+  // A form with totals starts out rough, which means that they bar nothing from it. Once it's full,
+  // it can be balanced, and then has to be settled.
+  pub readonly is_rough: Bool,
 }
 
 pub fn Draft.new(plan: Plan, form_count: Size, take earlier_uses: List<Size>? = none) -> Draft {
@@ -46,6 +49,7 @@ pub fn Draft.new(plan: Plan, form_count: Size, take earlier_uses: List<Size>? = 
     shared: [],
     spare: [],
     funds: plan.budgets.map(budget => budget.limit),
+    is_rough: plan.has_totals(),
   }
 
   draft.count_spare(plan)
@@ -85,6 +89,7 @@ pub fn Draft.obstacle(self, plan: Plan, number: Size) -> Size? {
     }
   }
 
+  if @is_rough { return none }
   too_dear = try unit.costs.first_where(cost => cost.amount > @funds[cost.budget])
   plan.budgets[too_dear.budget].rule
 }
@@ -121,6 +126,43 @@ pub fn Draft.add(edit self, plan: Plan, unit: Size) {
   @decide(plan, Decision { unit, is_taken: true })
 }
 
+pub fn Draft.is_overspent(self) -> Bool { @funds.any(left => left < 0) }
+
+// Swaps some of the open form's units for others, or returns false if a rule bars one of those. The
+// form can't have anything ruled out, since that would depend on the units that it had.
+pub fn Draft.exchange(edit self, plan: Plan, leaving: [Size], joining: [Size]) -> Bool {
+  for unit in leaving { @count_unit(plan, unit, -1) }
+  for added, unit in joining {
+    if @is_decided[unit] or @obstacle(plan, unit) is not none {
+      for _ in 0..added { _ = @undo(plan) }
+      for staying in leaving { @count_unit(plan, staying, 1) }
+      return false
+    }
+
+    @add(plan, unit)
+  }
+
+  @decisions.retain(decision => not leaving.has(decision.unit))
+  for unit in leaving { @is_decided[unit] = false }
+  true
+}
+
+// Holds a rough form to its totals from now on. It loses any units that they bar.
+pub fn Draft.settle(edit self, plan: Plan) {
+  @is_rough = false
+  if @is_overspent() { @refill(plan) }
+}
+
+// Empties the open form, and puts back each of its units that has no obstacle. Nothing is ruled out
+// afterwards, so this can't make the search overlook an answer.
+pub fn Draft.refill(edit self, plan: Plan) {
+  units = @open_form()
+  @clear_form(plan)
+  for unit in units {
+    if @obstacle(plan, unit) is none { @add(plan, unit) }
+  }
+}
+
 // Moves on from a form that needs nothing more to an empty one.
 pub fn Draft.finish_form(edit self, plan: Plan) {
   decisions = copy @decisions
@@ -134,6 +176,7 @@ pub fn Draft.finish_form(edit self, plan: Plan) {
 
   @finished.push(decisions)
   @shared.push(0)
+  @is_rough = plan.has_totals()
   @count_spare(plan)
 }
 
@@ -157,6 +200,7 @@ pub fn Draft.backtrack(edit self, plan: Plan) -> Bool {
 pub fn Draft.discard_forms(edit self, plan: Plan, count: Size) {
   for _ in 0..min(count, @finished.size) { _ = @reopen_form(plan) }
   @clear_form(plan)
+  @is_rough = plan.has_totals()
 }
 
 // Drops the open form, and opens the last finished one again. Returns false if there's none.
@@ -164,6 +208,7 @@ fn Draft.reopen_form(edit self, plan: Plan) -> Bool {
   @clear_form(plan)
   decisions = @finished.pop() else return false
   _ = @shared.pop()
+  @is_rough = false
   for decision in decisions {
     if decision.is_taken {
       _ = @holders[decision.unit].pop()

@@ -164,6 +164,8 @@ fn Plan.limit_on(
   limits.min_by(each => each.max_uses)
 }
 
+pub fn Plan.has_totals(self) -> Bool { not @budgets.is_empty() }
+
 // How many items of an asked topic the bank has.
 pub fn Plan.supply_of(self, topic: Size) -> Int {
   @topics[topic].pool.sum(unit => @units[unit].amount_of(topic))

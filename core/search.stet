@@ -2,8 +2,10 @@
 //
 // Backtracking alone spends its time on the latest choices, when the mistake is often an early one.
 // So a search that's stuck discards its last few forms and draws them afresh (retries.stet).
+// Nor would it often hit a total, so a form is first filled without them, and then balanced.
 
 import random { Rng }
+import ./balance { balance }
 import ./blame { Blocked, blocked_by }
 import ./drafts { Draft }
 import ./fills { put_fill_first }
@@ -156,6 +158,22 @@ pub fn Search.advance(edit self, plan: Plan, edit rng: Rng) -> Bool {
 pub fn Search.fill_form(edit self, plan: Plan, edit rng: Rng) -> Bool {
   claim if result { @blames == old @blames } else { has_blamed_barred(old @blames, self, plan) }
 
+  if not @fill_topics(plan, edit rng) { return false }
+  if not @draft.is_rough { return true }
+
+  // Bringing in the least used units would undo an even overlap.
+  prices = List.filled_by(plan.units.size, unit => {
+    if @strategy == :least_used { @price(unit, edit rng) } else { 0 }
+  })
+
+  balance(edit @draft, plan, prices, edit rng)
+  @draft.settle(plan)
+  @fill_topics(plan, edit rng)
+}
+
+fn Search.fill_topics(edit self, plan: Plan, edit rng: Rng) -> Bool {
+  claim if result { @blames == old @blames } else { has_blamed_barred(old @blames, self, plan) }
+
   while @topic_order.first_where(each => @draft.needs[each] > 0) is some(topic) {
     invariant @blames == old @blames
 
@@ -214,11 +232,15 @@ fn Search.sort_by_uses(self, edit units: List<Size>, edit rng: Rng) {
   if @jitter == 0 {
     units.sort_by_int(unit => @draft.uses(unit) + @setbacks.of(unit))
   } else {
-    var keyed =
-      units.map(unit => (@draft.uses(unit) + @setbacks.of(unit) + rng.below(@jitter + 1), unit))
+    var keyed = units.map(unit => (@price(unit, edit rng), unit))
     keyed.sort_by_int(each => each.0)
     units = keyed.map(each => each.1)
   }
+}
+
+// The number of uses that a unit is treated as having.
+fn Search.price(self, unit: Size, edit rng: Rng) -> Int {
+  @draft.uses(unit) + @setbacks.of(unit) + if @jitter == 0 { 0 } else { rng.below(@jitter + 1) }
 }
 
 // Returns the unit to try next. If those that are left couldn't fill the topic even together, it

@@ -5,7 +5,7 @@ import random
 import ./blame { Rule }
 import /tests/helpers { asking, bundled_bank }
 import /tests/model { is_possible }
-import /tests/requests { Request, random_request }
+import /tests/requests { Request, random_request, with_random_totals }
 
 // A dead end in the user's terms, which are ids.
 data Scene { finished: List<List<Text>>, open: List<Text> }
@@ -141,8 +141,10 @@ test "each dead end blames the first rule that bars each of the topic's items an
 test "starting again, from however far back, never loses an answer" {
   set_time_limit(120s)
   var rng = random.new(1), exhausted = 0
+  has_totals = each(false, true)
   for _ in 0..10_000 {
-    request = random_request(edit rng)
+    plain = random_request(edit rng)
+    request = if has_totals { with_random_totals(plain, edit rng) } else { plain }
     plan = Plan.new(request.bank(), request.blueprint)
     if not find_shortage(plan, request.count).is_empty() { continue }
 

@@ -10,8 +10,15 @@ import ./blame { Rule }
 import ./blueprints { Blueprint, BlueprintError, Total }
 import ./plans { Plan }
 
-// It has a price list for each topic that it covers. Both ends of a total have the same rule.
-pub data Budget { rule: Size, limit: i128, price_lists: List<PriceList> }
+pub data Budget {
+  // Both ends of a total have the same rule.
+  rule: Size,
+  limit: i128,
+  // There's one for each topic that it covers.
+  price_lists: List<PriceList>,
+  // How much costs typically differ, which lets a miss in seconds be weighed against one in points.
+  step: Int = 1,
+}
 
 // There's an offer for each of the topic's items, from the cheapest to the dearest.
 pub data PriceList { topic: Size, offers: List<Offer> }
@@ -82,8 +89,20 @@ fn add_total(
       budget.price_lists.push(PriceList { topic, offers })
     }
 
+    budget.step = typical_step(budget.price_lists)
     add_budget(edit plan, budget)
   }
+}
+
+// This takes medians, since an average would follow a single huge value.
+fn typical_step(lists: [PriceList]) -> Int {
+  var steps = lists.flat_map(list => {
+    middle = list.offers[list.offers.size / 2].cost
+    list.offers.map(offer => (offer.cost - middle).abs()).filter(step => step > 0)
+  })
+
+  steps.sort()
+  steps.get(steps.size / 2) else 1
 }
 
 fn add_budget(edit plan: Plan, take budget: Budget) {

@@ -2,14 +2,18 @@ import random
 import variedforms { Blocked, draw }
 import ./search { choose_units }
 import /tests/helpers { asking, bundled_bank, count_different }
-import /tests/requests { crowded_request, random_request }
+import /tests/requests { crowded_request, random_request, with_random_totals }
 
 // `draw` checks every other rule itself, and panics if one is broken.
 test "however few backtracks there are, looking for new forms loses none, and changes no failure" {
   set_time_limit(120s)
   var rng = random.new(1), improved = 0
-  for seed in 0..1500 {
-    request = if seed % 3 == 0 { random_request(edit rng) } else { crowded_request(edit rng) }
+  has_totals = each(false, true)
+
+  // Totals leave fewer of the requests with any forms to choose among.
+  for seed in 0..if has_totals { 4000 } else { 1500 } {
+    plain = if seed % 3 == 0 { random_request(edit rng) } else { crowded_request(edit rng) }
+    request = if has_totals { with_random_totals(plain, edit rng) } else { plain }
     budget = Size(rng.below(1 << rng.below(8)))
     plan = Plan.new(request.bank(), request.blueprint)
     var same_rng = random.new(seed)

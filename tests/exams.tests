@@ -1,0 +1,126 @@
+// Totals on banks that are too large for backtracking alone to meet them.
+
+import variedforms { Bank, Blueprint, Form, Item, Quota, Section, Total, draw }
+import ./helpers { asking, blockage, count_different, exactly, measured }
+import ./requests { sum_of }
+
+fn exam_item(topic: Int, n: Int) -> Item {
+  var measures = Map<Text, Int>()
+  measures["points"] = 1 + n % 3
+  measures["seconds"] = 30 + (37 * n + 11 * topic) % 91
+  if n % 4 == 0 { measures["hard"] = 1 }
+  Item { id: "{topic}-{n}", topic: "{topic}", measures }
+}
+
+// A form of 100 of these averages 200 points, 25 hard items and about 7,500 seconds.
+fn exam_items() -> List<Item> { List.filled_by(600, at => exam_item(at / 120, at % 120)) }
+
+fn exam(totals: [Total], max_uses: Size? = 3, max_shared: Size? = 25) -> Blueprint {
+  sections = List.filled_by(5, topic => Section {
+    name: "Part {topic}",
+    quotas: [Quota { topic: "{topic}", count: 20 }],
+  })
+
+  Blueprint { sections, max_uses, max_shared, totals }
+}
+
+fn with_hard(hard: Total) -> List<Total> {
+  [exactly("points", 200), hard, Total { measure: "seconds", least: 7440, most: 7560 }]
+}
+
+fn items_of(bank: Bank, form: Form) -> List<Item> { form.items.map(item => bank.items[item]) }
+
+fn count_uses(bank: Bank, forms: [Form]) -> List<Int> {
+  List.filled_by(bank.items.size, item => forms.count(form => form.items.has(item)))
+}
+
+fn spread(uses: [Int]) -> Int { uses.sorted()[uses.size - 1] - uses.sorted()[0] }
+
+fn expect_exams(bank: Bank, forms: [Form], hard: Int) {
+  expect forms.size == 12 and count_different(forms) == 12
+  for form in forms {
+    items = items_of(bank, form)
+    expect sum_of(items, "points") == 200 and sum_of(items, "hard") == hard
+    expect 7440 <= sum_of(items, "seconds") <= 7560
+  }
+}
+
+test "twelve exams are worth the same, as hard and as long, and so is one of their sections" {
+  bank = Bank.new(exam_items())
+  var blueprint = exam(with_hard(exactly("hard", 25)))
+  blueprint.sections[0].totals = [exactly("points", 40)]
+  forms = draw(bank, blueprint, 12, seed: each(0..20))
+  expect_exams(bank, forms, hard: 25)
+  for form in forms {
+    expect sum_of(items_of(bank, form).filter(item => item.topic == "0"), "points") == 40
+  }
+}
+
+test "they can be much harder than the bank's average, until its hard items run out" {
+  bank = Bank.new(exam_items())
+  forms = draw(bank, exam(with_hard(exactly("hard", 35))), 12, seed: each(0..20))
+  expect_exams(bank, forms, hard: 35)
+
+  too_hard = exam(with_hard(Total { measure: "hard", least: 38 }))
+  expect blockage(bank, too_hard, 12, max_backtracks: 0) is some(blocked)
+    and blocked.outcome == :impossible
+    and blocked.blames.map(blame => (blame.rule, blame.times)) == [(:total("hard"), 1)]
+}
+
+test "totals are met under a limit on overlap that's tight without them" {
+  bank = Bank.new(exam_items())
+  blueprint = exam(with_hard(exactly("hard", 25)), max_shared: 13)
+  expect_exams(bank, draw(bank, blueprint, 12, seed: each(0..3)), hard: 25)
+}
+
+// Twenty items are worth 2 points, and twenty are worth 4.
+fn even_bank() -> Bank {
+  Bank.new(
+    List.filled_by(40, at => measured("{at}", "maps", "points", if at < 20 { 2 } else { 4 }))
+  )
+}
+
+fn ten_worth(points: Int) -> Blueprint {
+  Blueprint { ..asking([("maps", 10)]), totals: [exactly("points", points)] }
+}
+
+test "even items can't make an odd total, and the failure names it" {
+  set_time_limit(120s)
+  expect blockage(even_bank(), ten_worth(31), 1, max_backtracks: 100_000)?.rule == :total("points")
+}
+
+test "a total that's nearly the most there can be still gives different forms" {
+  forms = draw(even_bank(), ten_worth(38), 5, seed: each(0..50))
+  expect count_different(forms) == 5
+  expect forms.all(form => form.items.count(item => item < 20) == 1)
+}
+
+test "of the items that are worth the same, the least used are taken" {
+  uses = count_uses(even_bank(), draw(even_bank(), ten_worth(38), 20, seed: each(0..20)))
+  expect uses == List.filled(20, 1) + List.filled(20, 9)
+}
+
+test "totals at the bank's average leave the reuse nearly even" {
+  bank = Bank.new(exam_items())
+  blueprint = exam(with_hard(exactly("hard", 25)), max_uses: none, max_shared: none)
+  expect spread(count_uses(bank, draw(bank, blueprint, 60, seed: each(0..3)))) <= 2
+}
+
+// Forms could reach it with no item worth 1, but then the others would be used more.
+test "a high total still uses the low items, as far as it allows" {
+  bank = Bank.new(exam_items())
+  blueprint = exam([exactly("points", 240)], max_uses: none, max_shared: none)
+  uses = count_uses(bank, draw(bank, blueprint, 60, seed: each(0..3)))
+  expect uses.all(times => times > 0)
+}
+
+test "totals that every form would have met anyway change nothing" {
+  bank = Bank.new(exam_items())
+  loose: List<Total> = [
+    Total { measure: "points", least: 120, most: 280 },
+    Total { measure: "seconds", least: Int.min_value(), most: Int.max_value() },
+  ]
+
+  seed = each(0..5)
+  expect draw(bank, exam(loose), 12, seed) == draw(bank, exam([]), 12, seed)
+}
