@@ -10,6 +10,7 @@
 import random { Rng }
 import ./drafts { Draft }
 import ./plans { Plan }
+import ./swaps { random_swap }
 
 // These were chosen by trying requests of many shapes.
 const max_sweeps = 32
@@ -93,7 +94,7 @@ fn Balance.new(draft: Draft, plan: Plan, take prices: List<Int>, price_range: In
   state
 }
 
-// Swaps the unit for one that fills the same places, if that's an improvement.
+// Swaps the unit in, if it finds a way that's an improvement.
 fn Balance.offer(edit self, edit draft: Draft, plan: Plan, unit: Size, edit rng: Rng) {
   if draft.is_decided[unit] { return }
 
@@ -101,6 +102,16 @@ fn Balance.offer(edit self, edit draft: Draft, plan: Plan, unit: Size, edit rng:
   topic = amounts[0].topic
   count = @on_form[topic].size
   var at = rng.below(count)
+
+  // A swap between different shapes takes longer to find, so only the first partner prompts one.
+  if @penalty > 0.0
+      and plan.units[@on_form[topic][at]].amounts != amounts
+      and random_swap(draft, plan, @on_form, unit, edit rng) is some(swap)
+      and @is_better(plan, swap.leaving, swap.joining)
+      and @exchange(edit draft, plan, swap.leaving, swap.joining) {
+    return
+  }
+
   for _ in 0..min(count, partners_to_try) {
     at = if at + 1 < count { at + 1 } else { 0 }
     partner = @on_form[topic][at]
@@ -116,11 +127,8 @@ fn Balance.offer(edit self, edit draft: Draft, plan: Plan, unit: Size, edit rng:
 fn Balance.kick(edit self, edit draft: Draft, plan: Plan, candidates: [Size], edit rng: Rng) {
   for _ in 0..partners_to_try {
     unit = candidates[rng.below(candidates.size)]
-    amounts = plan.units[unit].amounts
-    partner = rng.choice(@on_form[amounts[0].topic]) else panic("the form is full")
-    if plan.units[partner].amounts == amounts and @exchange(edit draft, plan, [partner], [unit]) {
-      return
-    }
+    swap = random_swap(draft, plan, @on_form, unit, edit rng) else continue
+    if @exchange(edit draft, plan, swap.leaving, swap.joining) { return }
   }
 }
 

@@ -126,6 +126,11 @@ pub fn Draft.add(edit self, plan: Plan, unit: Size) {
   @decide(plan, Decision { unit, is_taken: true })
 }
 
+// Whether the unit is undecided, and isn't used up.
+pub fn Draft.is_available(self, plan: Plan, unit: Size) -> Bool {
+  not @is_decided[unit] and plan.units[unit].uses_left(@uses(unit), 1) > 0
+}
+
 pub fn Draft.is_overspent(self) -> Bool { @funds.any(left => left < 0) }
 
 // Swaps some of the open form's units for others, or returns false if a rule bars one of those. The

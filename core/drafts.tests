@@ -54,3 +54,15 @@ test "backtracking reaches into finished forms, and ends when nothing is left to
   expect not draft.backtrack(plan)
   expect draft == Draft.new(plan, 4)
 }
+
+test "an exchange that a rule forbids changes nothing" {
+  plan = sample_plan()
+  var draft = Draft.new(plan, 4)
+  draft.add(plan, 0)
+  before = copy draft
+  expect not draft.exchange(plan, [0], [1, 2])
+  expect draft == before
+
+  expect draft.exchange(plan, [0], [1, 3])
+  expect draft.open_form() == [1, 3] and draft.is_decided == [false, true, false, true, false]
+}

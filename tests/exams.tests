@@ -124,3 +124,23 @@ test "totals that every form would have met anyway change nothing" {
   seed = each(0..5)
   expect draw(bank, exam(loose), 12, seed) == draw(bank, exam([]), 12, seed)
 }
+
+// The first 30 items of each topic are in bundles of three, and only they are hard.
+fn passage_bank() -> Bank {
+  var items = exam_items(), bundles = List<List<Text>>()
+  for at, edit item in items {
+    item.measures["hard"] = if at % 120 < 30 { 1 } else { 0 }
+    if at % 120 < 30 and at % 3 == 0 {
+      bundles.push(List.filled_by(3, next => "{at / 120}-{at % 120 + next}"))
+    }
+  }
+
+  Bank.new(items, bundles)
+}
+
+test "bundles and single items are exchanged for each other, when a total calls for it" {
+  hard = each(3, 60)
+  blueprint = exam(with_hard(exactly("hard", hard)), max_uses: none, max_shared: none)
+  forms = draw(passage_bank(), blueprint, 12, seed: each(0..5), max_backtracks: 100)
+  expect_exams(passage_bank(), forms, hard)
+}
