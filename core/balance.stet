@@ -9,6 +9,7 @@
 
 import random { Rng }
 import ./drafts { Draft }
+import ./penalties { Penalties, net }
 import ./plans { Plan }
 import ./swaps { random_swap }
 
@@ -25,73 +26,73 @@ const max_parts = 8
 // After this many sweeps the prices hardly matter, so one that changes nothing is stuck.
 const patient_sweeps = 8
 
-// How far a budget is overspent, and how much that matters.
-type Gauge { excess: F64, weight: F64 }
-
-fn Gauge.penalty(self, change: F64) -> F64 {
-  excess = @excess + change
-  if excess > 0.0 { @weight * excess * excess } else { 0.0 }
-}
+// After this many, it's enough for the form to meet its own totals, whatever that leaves for
+// others.
+const rationed_sweeps = 20
 
 type Balance {
-  // For each unit, the price of each of its items.
-  prices: List<Int>,
+  // For each unit, the price of all of its items, on the same scale as the penalties.
+  prices: List<F64>,
+  penalties: Penalties,
   // For each topic, the form's units that have an item of it.
   on_form: List<List<Size>>,
-  // There's a gauge for each budget, and `penalty` is the sum of their penalties.
-  gauges: List<Gauge>,
-  penalty: F64 = 0.0,
   // Whether the latest sweep has made a swap.
   has_changed: Bool = false,
 }
 
 // The draft's open form has to be full and rough, and it stays so.
-pub fn balance(edit draft: Draft, plan: Plan, take prices: List<Int>, edit rng: Rng) {
-  if not draft.is_overspent() { return }
+pub fn balance(edit draft: Draft, plan: Plan, prices: [Int], edit rng: Rng) {
+  penalties = Penalties.new(draft, plan)
+  if penalties.sum == 0.0 { return }
 
   var candidates = List<Size>.filled_by(plan.units.size, unit => unit)
   candidates.retain(unit => plan.units[unit].uses_left(draft.uses(unit), 1) > 0)
   rng.shuffle(edit candidates)
   candidates.sort_by_int(unit => prices[unit])
+
+  // A penalty grows with the square of a miss, and that can be about a step for each unit.
+  form = draft.open_form()
   price_range = prices[candidates[candidates.size - 1]] - prices[candidates[0]]
-
-  draft.refill(plan)
-  var state = Balance.new(draft, plan, prices, price_range)
-  parts = (candidates.size / least_part).clamp(1, max_parts)
-  for sweep in 0..max_sweeps {
-    if state.penalty == 0.0 { break }
-    if sweep > patient_sweeps and not state.has_changed {
-      state.kick(edit draft, plan, candidates, edit rng)
-    }
-
-    state.has_changed = false
-    for at in sweep % parts..candidates.size by parts {
-      state.offer(edit draft, plan, candidates[at], edit rng)
-    }
-
-    state.raise_penalties()
+  scale = F64(4 * form.size) / F64(price_range + 1)
+  var state = Balance {
+    prices: List.filled_by(
+      prices.size,
+      unit => F64(prices[unit] * plan.units[unit].items.size) * scale,
+    ),
+    penalties,
+    on_form: List.filled(plan.topics.size, List<Size>()),
   }
 
+  state.list_by_topic(plan, [], form)
+  draft.refill(plan)
+  state.sweep_until_met(edit draft, plan, candidates, edit rng)
+
   // Now that the totals are met, this brings in any cheaper units that keep them so.
-  if state.penalty == 0.0 {
+  if state.penalties.sum == 0.0 {
     for unit in candidates { state.offer(edit draft, plan, unit, edit rng) }
   }
 }
 
-fn Balance.new(draft: Draft, plan: Plan, take prices: List<Int>, price_range: Int) -> Balance {
-  form = draft.open_form()
-  weight = F64(price_range + 1) / F64(4 * form.size)
-  var state = Balance {
-    prices,
-    on_form: List.filled(plan.topics.size, List<Size>()),
-    gauges: plan.budgets.map(budget => Gauge {
-      excess: -F64(budget.limit),
-      weight: weight / F64(budget.step).powi(2),
-    }),
-  }
+fn Balance.sweep_until_met(
+  edit self,
+  edit draft: Draft,
+  plan: Plan,
+  candidates: [Size],
+  edit rng: Rng,
+) {
+  parts = (candidates.size / least_part).clamp(1, max_parts)
+  for sweep in 0..max_sweeps {
+    if sweep == rationed_sweeps { @penalties.drop_rations() }
+    if @penalties.sum == 0.0 { return }
+    if sweep > patient_sweeps and not @has_changed { @kick(edit draft, plan, candidates, edit rng) }
 
-  state.record(plan, [], form)
-  state
+    @has_changed = false
+    for at in sweep % parts..candidates.size by parts {
+      @offer(edit draft, plan, candidates[at], edit rng)
+    }
+
+    @penalties.raise(penalty_growth)
+  }
 }
 
 // Swaps the unit in, if it finds a way that's an improvement.
@@ -104,10 +105,10 @@ fn Balance.offer(edit self, edit draft: Draft, plan: Plan, unit: Size, edit rng:
   var at = rng.below(count)
 
   // A swap between different shapes takes longer to find, so only the first partner prompts one.
-  if @penalty > 0.0
+  if @penalties.sum > 0.0
       and plan.units[@on_form[topic][at]].amounts != amounts
       and random_swap(draft, plan, @on_form, unit, edit rng) is some(swap)
-      and @is_better(plan, swap.leaving, swap.joining)
+      and @is_better(draft, plan, swap.leaving, swap.joining)
       and @exchange(edit draft, plan, swap.leaving, swap.joining) {
     return
   }
@@ -115,7 +116,7 @@ fn Balance.offer(edit self, edit draft: Draft, plan: Plan, unit: Size, edit rng:
   for _ in 0..min(count, partners_to_try) {
     at = if at + 1 < count { at + 1 } else { 0 }
     partner = @on_form[topic][at]
-    if @is_better(plan, [partner], [unit])
+    if @is_better(draft, plan, [partner], [unit])
         and plan.units[partner].amounts == amounts
         and @exchange(edit draft, plan, [partner], [unit]) {
       return
@@ -132,28 +133,8 @@ fn Balance.kick(edit self, edit draft: Draft, plan: Plan, candidates: [Size], ed
   }
 }
 
-// The units have to be of one section, which means that they list the same budgets.
-fn Balance.is_better(self, plan: Plan, leaving: [Size], joining: [Size]) -> Bool {
-  var change = F64(net(leaving, joining, unit => @prices[unit] * plan.units[unit].items.size))
-
-  // Each gauge's present penalty is taken off as it's reached, so this is the least change
-  // possible.
-  var best_case = change - @penalty
-  for at, cost in plan.units[joining[0]].costs {
-    if best_case >= 0.0 { return false }
-
-    gauge = @gauges[cost.budget]
-    penalty = gauge.penalty(F64(net(leaving, joining, unit => plan.units[unit].costs[at].amount)))
-    if penalty > 0.0 and @penalty == 0.0 { return false }
-    best_case += penalty
-    change += penalty - gauge.penalty(0.0)
-  }
-
-  change < 0.0
-}
-
-fn net(leaving: [Size], joining: [Size], value_of: fn(Size) -> Int) -> Int {
-  joining.sum(value_of) - leaving.sum(value_of)
+fn Balance.is_better(self, draft: Draft, plan: Plan, leaving: [Size], joining: [Size]) -> Bool {
+  @penalties.allow(draft, plan, leaving, joining, net(leaving, joining, unit => @prices[unit]))
 }
 
 // Returns false, and changes nothing, if another rule forbids it.
@@ -165,31 +146,19 @@ fn Balance.exchange(
   joining: [Size],
 ) -> Bool {
   if not draft.exchange(plan, leaving, joining) { return false }
-  @record(plan, leaving, joining)
+
+  @penalties.record(draft, plan, leaving, joining)
+  @list_by_topic(plan, leaving, joining)
   @has_changed = true
   true
 }
 
-fn Balance.record(edit self, plan: Plan, leaving: [Size], joining: [Size]) {
+fn Balance.list_by_topic(edit self, plan: Plan, leaving: [Size], joining: [Size]) {
   for unit in leaving {
     for amount in plan.units[unit].amounts { @on_form[amount.topic].retain(each => each != unit) }
-    for cost in plan.units[unit].costs { @gauges[cost.budget].excess -= F64(cost.amount) }
   }
 
   for unit in joining {
     for amount in plan.units[unit].amounts { @on_form[amount.topic].push(unit) }
-    for cost in plan.units[unit].costs { @gauges[cost.budget].excess += F64(cost.amount) }
   }
-
-  @add_up_penalties()
 }
-
-fn Balance.raise_penalties(edit self) {
-  for edit gauge in @gauges {
-    if gauge.excess > 0.0 { gauge.weight *= penalty_growth }
-  }
-
-  @add_up_penalties()
-}
-
-fn Balance.add_up_penalties(edit self) { @penalty = @gauges.sum(gauge => gauge.penalty(0.0)) }

@@ -60,6 +60,9 @@ pub fn Draft.is_complete(self) -> Bool { @finished.size == @form_count }
 
 pub fn Draft.finished_count(self) -> Size { @finished.size }
 
+// This counts the open form.
+pub fn Draft.forms_left(self) -> Size { @form_count - @finished.size }
+
 // The units of each finished form.
 pub fn Draft.forms(self) -> List<List<Size>> { @finished.map(form => taken_units(form)) }
 
@@ -108,7 +111,7 @@ pub fn Draft.crowding(self, plan: Plan, unit: Size, expected: F64) -> F64 {
 }
 
 // Whether the unit has too few uses left to be on the open form and on every later one.
-fn Draft.is_scarce(self, plan: Plan, unit: Size) -> Bool {
+pub fn Draft.is_scarce(self, plan: Plan, unit: Size) -> Bool {
   plan.units[unit].limit is some(limit)
     and limit.max_uses - @uses(unit) < @form_count - @finished.size
 }
@@ -130,8 +133,6 @@ pub fn Draft.add(edit self, plan: Plan, unit: Size) {
 pub fn Draft.is_available(self, plan: Plan, unit: Size) -> Bool {
   not @is_decided[unit] and plan.units[unit].uses_left(@uses(unit), 1) > 0
 }
-
-pub fn Draft.is_overspent(self) -> Bool { @funds.any(left => left < 0) }
 
 // Swaps some of the open form's units for others, or returns false if a rule bars one of those. The
 // form can't have anything ruled out, since that would depend on the units that it had.
@@ -155,7 +156,7 @@ pub fn Draft.exchange(edit self, plan: Plan, leaving: [Size], joining: [Size]) -
 // Holds a rough form to its totals from now on. It loses any units that they bar.
 pub fn Draft.settle(edit self, plan: Plan) {
   @is_rough = false
-  if @is_overspent() { @refill(plan) }
+  if @funds.any(left => left < 0) { @refill(plan) }
 }
 
 // Empties the open form, and puts back each of its units that has no obstacle. Nothing is ruled out

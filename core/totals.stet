@@ -20,9 +20,13 @@ pub data Budget {
   step: Int = 1,
 }
 
-// There's an offer for each of the topic's items, from the cheapest to the dearest.
-pub data PriceList { topic: Size, offers: List<Offer> }
+// There's an offer for each of the topic's items, and a lot for each of its units. Both run from
+// the cheapest to the dearest.
+pub data PriceList { topic: Size, offers: List<Offer>, lots: List<Lot> }
 pub data Offer { unit: Size, cost: Int }
+
+// So many items that can only be had together, and what they cost on average.
+pub data Lot { unit: Size, count: Size, cost: F64 }
 
 // What all of a unit's items cost one budget.
 pub data Cost { budget: Size, amount: Int }
@@ -86,12 +90,22 @@ fn add_total(
       best = offers[0].cost
       for edit offer in offers { offer.cost -= best }
       budget.limit -= i128(best) * plan.topics[topic].count
-      budget.price_lists.push(PriceList { topic, offers })
+      budget.price_lists.push(PriceList { topic, offers, lots: into_lots(offers) })
     }
 
     budget.step = typical_step(budget.price_lists)
     add_budget(edit plan, budget)
   }
+}
+
+fn into_lots(offers: [Offer]) -> List<Lot> {
+  lots = offers.group_by(offer => offer.unit).map((unit, own) => Lot {
+    unit,
+    count: own.size,
+    cost: F64(own.sum(offer => offer.cost)) / F64(own.size),
+  })
+
+  lots.sorted_by(lot => lot.cost)
 }
 
 // This takes medians, since an average would follow a single huge value.

@@ -144,3 +144,22 @@ test "bundles and single items are exchanged for each other, when a total calls 
   forms = draw(passage_bank(), blueprint, 12, seed: each(0..5), max_backtracks: 100)
   expect_exams(passage_bank(), forms, hard)
 }
+
+// Forms that were each well inside the totals would leave the last one only long items worth
+// little.
+test "a bank is split up exactly, into forms that can't be much worse than its average" {
+  totals: List<Total> = [
+    Total { measure: "seconds", most: 7520 },
+    Total { measure: "points", least: 199 },
+  ]
+
+  forms = draw(Bank.new(exam_items()), exam(totals, max_uses: 1), 6, seed: each(0..10), 100)
+  expect forms.size == 6
+}
+
+// The most that's within reach is 250 points, or about 9,000 seconds.
+test "the first forms leave the later ones enough of the items that they need" {
+  total = each(exactly("points", 250), Total { measure: "seconds", least: 8800 })
+  blueprint = exam([total], max_shared: none)
+  expect draw(Bank.new(exam_items()), blueprint, 12, seed: each(0..5), 100).size == 12
+}
