@@ -16,6 +16,8 @@ pub type Draft {
   finished: List<List<Decision>>,
   // For each unit, the finished forms that have it.
   holders: List<List<Size>>,
+  // For each rule that's a total, how many forms have been outside it when they were settled.
+  misses: List<Size>,
   // The remaining fields describe the open form.
   decisions: List<Decision>,
   // For each topic, how many more items it needs.
@@ -42,6 +44,7 @@ pub fn Draft.new(plan: Plan, form_count: Size, take earlier_uses: List<Size>? = 
     use_counts: earlier_uses else List.filled(plan.units.size, Size(0)),
     finished: [],
     holders: List.filled(plan.units.size, List<Size>()),
+    misses: List.filled(plan.rules.size, 0),
     decisions: [],
     needs: plan.topics.map(topic => topic.count),
     is_decided: List.filled(plan.units.size, false),
@@ -92,9 +95,20 @@ pub fn Draft.obstacle(self, plan: Plan, number: Size) -> Size? {
     }
   }
 
-  if @is_rough { return none }
-  too_dear = try unit.costs.first_where(cost => cost.amount > @funds[cost.budget])
-  plan.budgets[too_dear.budget].rule
+  if @is_rough { none } else { @barring_total(plan, number) }
+}
+
+// Returns a total that the unit would put out of reach. A form's last place is usually barred by
+// every exact total, so of several, this picks the one that balancing has missed most often.
+fn Draft.barring_total(self, plan: Plan, unit: Size) -> Size? {
+  var found: Size? = none
+  for cost in plan.units[unit].costs {
+    if cost.amount <= @funds[cost.budget] { continue }
+    rule = plan.budgets[cost.budget].rule
+    if not (found is some(other) and @misses[other] >= @misses[rule]) { found = rule }
+  }
+
+  found
 }
 
 // Scores a unit by how far the finished forms that have it are above the overlap that's expected by
@@ -156,6 +170,10 @@ pub fn Draft.exchange(edit self, plan: Plan, leaving: [Size], joining: [Size]) -
 // Holds a rough form to its totals from now on. It loses any units that they bar.
 pub fn Draft.settle(edit self, plan: Plan) {
   @is_rough = false
+  for budget, left in @funds {
+    if left < 0 { @misses[plan.budgets[budget].rule] += 1 }
+  }
+
   if @funds.any(left => left < 0) { @refill(plan) }
 }
 

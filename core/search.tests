@@ -3,9 +3,10 @@
 
 import random
 import ./blame { Rule }
+import ./blueprints { Quota, Total }
 import /tests/helpers { asking, bundled_bank }
 import /tests/model { is_possible }
-import /tests/requests { Request, random_request, with_random_totals }
+import /tests/requests { Request, random_request, sum_of, with_random_totals }
 
 // A dead end in the user's terms, which are ids.
 data Scene { finished: List<List<Text>>, open: List<Text> }
@@ -71,6 +72,39 @@ fn Request.barred_by(self, scene: Scene, bundle: [Text]) -> Rule? {
   none
 }
 
+// Whether the total would be missed even if each place that's left had its topic's best item.
+fn Request.puts_out_of_reach(self, total: Total, quotas: [Quota], ids: [Text]) -> Bool {
+  var lowest = 0, highest = 0
+  for quota in quotas.filter(quota => quota.count > 0) {
+    items = @items.filter(item => item.topic == quota.topic)
+    taken = items.filter(item => ids.has(item.id))
+    values = items.map(item => sum_of([item], total.measure)).sorted()
+    places = quota.count - taken.size
+    lowest += sum_of(taken, total.measure) + places * values[0]
+    highest += sum_of(taken, total.measure) + places * values[values.size - 1]
+  }
+
+  (total.least is some(least) and highest < least) or (total.most is some(most) and lowest > most)
+}
+
+fn Request.barring_totals(self, ids: [Text]) -> List<Rule> {
+  var rules = List<Rule>()
+  quotas = @blueprint.sections.flat_map(section => section.quotas)
+  for total in @blueprint.totals {
+    if @puts_out_of_reach(total, quotas, ids) { rules.push(:total(total.measure)) }
+  }
+
+  for section in @blueprint.sections {
+    for total in section.totals {
+      if @puts_out_of_reach(total, section.quotas, ids) {
+        rules.push(:section_total(section.name, total.measure))
+      }
+    }
+  }
+
+  rules
+}
+
 fn Request.ids_in(self, plan: Plan, units: [Size]) -> List<Text> {
   units.flat_map(unit => plan.units[unit].items.map(item => @items[item].id))
 }
@@ -88,7 +122,13 @@ fn Search.expected_blame(self, request: Request, plan: Plan) -> List<Rule> {
   for unit in 0..plan.units.size {
     bundle = request.ids_in(plan, [unit])
     if @draft.is_decided[unit] or bundle.all(id => request.item(id).topic != topic) { continue }
+    totals = request.barring_totals(scene.open + bundle)
     if request.barred_by(scene, bundle) is some(rule) {
+      rules.push(rule)
+    } else if not @draft.is_rough and not totals.is_empty() {
+      // Which of several is blamed depends on how balancing has fared.
+      rule = plan.rules[@draft.obstacle(plan, unit) else panic("a total bars it")]
+      expect totals.has(rule)
       rules.push(rule)
     } else {
       within_reach.extend(bundle)
@@ -135,6 +175,18 @@ test "each dead end blames the first rule that bars each of the topic's items an
   expect blamed.count(rule => rule is :item_max_uses(_)) > 20
   expect blamed.count(rule => rule is :max_uses) > 20
   expect blamed.count(rule => rule is :max_shared) > 20
+}
+
+test "a total is blamed for what it bars, once no other rule does" {
+  set_time_limit(120s)
+  var rng = random.new(1), blamed = List<Rule>()
+  for _ in 0..10_000 {
+    request = with_random_totals(random_request(edit rng), edit rng)
+    blamed.extend(check_dead_ends(request, edit rng).keys())
+  }
+
+  expect blamed.count(rule => rule is :total(_)) > 20
+  expect blamed.count(rule => rule is :section_total(_, _)) > 20
 }
 
 // A real search settles these small requests before it would discard a finished form.

@@ -163,3 +163,12 @@ test "the first forms leave the later ones enough of the items that they need" {
   blueprint = exam([total], max_shared: none)
   expect draw(Bank.new(exam_items()), blueprint, 12, seed: each(0..5), 100).size == 12
 }
+
+// Most items would also spoil the exact time if they came last, but that can be put right.
+test "the total that can't be met is named, ahead of exact ones that can" {
+  var items = exam_items()
+  for at, edit item in items { item.measures["marks"] = 2 + 2 * (at % 3) }
+  var totals: List<Total> = [exactly("seconds", 7500), exactly("hard", 25)]
+  totals.insert(each(0..3), exactly("marks", 401))
+  expect blockage(Bank.new(items), exam(totals), 12, max_backtracks: 200)?.rule == :total("marks")
+}
