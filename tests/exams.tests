@@ -172,3 +172,24 @@ test "the total that can't be met is named, ahead of exact ones that can" {
   totals.insert(each(0..3), exactly("marks", 401))
   expect blockage(Bank.new(items), exam(totals), 12, max_backtracks: 200)?.rule == :total("marks")
 }
+
+test "every form that meets two exact totals is drawn before any is repeated" {
+  items = copy exam_items()[..16]
+  var subsets: List<List<Item>> = [[]]
+  for item in items {
+    subsets = subsets + subsets.filter(some_items => some_items.size < 5).map(each => each + [item])
+  }
+
+  possible = subsets.count(form => {
+    form.size == 5 and sum_of(form, "points") == 12 and sum_of(form, "hard") == 2
+  })
+
+  expect possible > 100
+  blueprint = Blueprint {
+    ..asking([("0", 5)]),
+    totals: [exactly("points", 12), exactly("hard", 2)],
+  }
+
+  forms = draw(Bank.new(items), blueprint, possible + each(0, 50), seed: each(0..3))
+  expect count_different(forms) == possible
+}

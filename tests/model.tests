@@ -213,8 +213,10 @@ test "it holds with totals for a fixed run of requests, some of them crowded" {
 test "longer forms follow the rules too, with their sections and pins in place" {
   set_time_limit(120s)
   var rng = random.new(1), found = 0
-  for seed in 0..400 {
-    request = roomy_request(edit rng)
+  has_totals = each(false, true)
+  for seed in 0..if has_totals { 500 } else { 400 } {
+    plain = roomy_request(edit rng)
+    request = if has_totals { with_random_totals(plain, edit rng) } else { plain }
     forms = draw(request.bank(), request.blueprint, request.count, seed) catch Blocked(_) {
       continue
     }

@@ -2,12 +2,12 @@
 // first, and the rules are then drawn as tightly around them as they'll go.
 
 import random { Rng }
-import variedforms { Blocked, Blueprint, Item, draw }
+import variedforms { Blocked, Blueprint, Item, Total, draw }
 import ./helpers { asking, blockage, count_different, items_on }
-import ./requests { Request }
+import ./requests { Request, sum_of }
 
 // Returns the request, and how many different forms it was made from.
-fn planted_request(edit rng: Rng) -> (Request, Size) {
+fn planted_request(edit rng: Rng, measures: [Text] = []) -> (Request, Size) {
   var items = List<Item>(), counts = List<(Str, Size)>()
   var forms = List.filled(rng.between(2, if rng.chance(0.2) { 100 } else { 8 }), List<Text>())
   topics: [Str] = ["maps", "coins", "flags"]
@@ -36,7 +36,14 @@ fn planted_request(edit rng: Rng) -> (Request, Size) {
   }
 
   max_uses = ids.map(id => forms.count(form => form.has(id))).max()
-  blueprint = asking(counts, max_uses, most_shared(forms))
+  var blueprint = asking(counts, max_uses, most_shared(forms))
+  for measure in measures {
+    most = 1 << rng.below(8)
+    for edit item in items { item.measures[measure] = rng.between(0, most) }
+    sums = forms.map(form => sum_of(items.filter(item => form.has(item.id)), measure))
+    blueprint.totals.push(Total { measure, least: sums.min(), most: sums.max() })
+  }
+
   different = Set.of(forms.map(form => form.sorted())).size
   (Request { items, bundles, groups, blueprint, count: forms.size }, different)
 }
@@ -80,4 +87,15 @@ test "at least as many forms differ as are known to be able to" {
   }
 
   expect found > 190
+}
+
+test "with totals drawn as tightly, the forms are found, and as many differ" {
+  set_time_limit(120s)
+  var rng = random.new(3)
+  for seed in 0..200 {
+    (request, different) = planted_request(edit rng, ["points", "seconds"])
+    var blueprint = copy request.blueprint
+    if seed % 2 == 0 { blueprint.max_shared = none }
+    expect count_different(draw(request.bank(), blueprint, request.count, seed)) >= different
+  }
 }
