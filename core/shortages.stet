@@ -30,7 +30,8 @@ pub fn find_shortage(plan: Plan, form_count: Size) -> List<Size> {
 fn is_out_of_reach(plan: Plan, budget: Budget, form_count: Size) -> Bool {
   cost = budget.price_lists.sum(list => {
     places = i128(form_count) * plan.topics[list.topic].count
-    least_cost(list.offers, places, unit => plan.units[unit].uses_left(0, form_count))
+    uses = list.offers.map(offer => plan.units[offer.unit].uses_left(0, form_count))
+    least_cost(list.offers, uses, places)
   })
 
   cost > budget.limit * form_count
