@@ -193,3 +193,11 @@ test "every form that meets two exact totals is drawn before any is repeated" {
   forms = draw(Bank.new(items), blueprint, possible + each(0, 50), seed: each(0..3))
   expect count_different(forms) == possible
 }
+
+test "totals are met when the measures are huge, or one item dwarfs the rest" {
+  var items = exam_items()
+  for at, edit item in items { item.measures["cents"] = (at % 3 - 1) * 1_000_000_000 }
+  items[0].measures["seconds"] = 1_000_000_000
+  blueprint = exam(with_hard(exactly("hard", 25)) + [exactly("cents", 0)])
+  expect_exams(Bank.new(items), draw(Bank.new(items), blueprint, 12, seed: each(0..3)), hard: 25)
+}
