@@ -1,9 +1,9 @@
 // Only a limit on overlap has to compare forms. With any other rule, a form takes about as long to
 // draw however many came before it. The bank is small, so that each item is on many forms.
 
-import variedforms { Bank, Blueprint, Item, Quota, Section, draw }
+import variedforms { Bank, Blueprint, Item, Quota, Section, Total, draw }
 
-type Kind = no_rule | max_uses | item_max_uses | bundles | never_together | pins
+type Kind = no_rule | max_uses | item_max_uses | bundles | never_together | pins | totals
 
 fn time_per_form(kind: Kind, count: Size) -> Duration {
   items = List.filled_by(40, at => Item {
@@ -11,6 +11,7 @@ fn time_per_form(kind: Kind, count: Size) -> Duration {
     topic: "{at % 2}",
     pin: if kind == :pins and at < 10 { :last } else { :free },
     max_uses: if kind == :item_max_uses and at < 10 { count / 3 } else { none },
+    measures: Map.of_pairs([("points", at % 5)]),
   })
 
   pairs: List<List<Text>> = List.filled_by(4, at => ["{at}", "{at + 10}"])
@@ -23,6 +24,7 @@ fn time_per_form(kind: Kind, count: Size) -> Duration {
       is_pinned: kind == :pins,
     }),
     max_uses: if kind == :max_uses { count * 2 / 3 } else { none },
+    totals: if kind == :totals { [Total { measure: "points", least: 45, most: 45 }] } else { [] },
   }
 
   bank = Bank.new(items, bundles, groups)

@@ -2,7 +2,7 @@
 // from the rules in NOTES.md, and calls none of the package's code.
 
 import random
-import variedforms { Blocked, Form, Item, Pin, Response, Total, draw }
+import variedforms { Blocked, Form, Item, Pin, Response, Total, default_max_backtracks, draw }
 import ./helpers { blockage, count_different, ids_of }
 import ./requests {
   Request, crowded_request, random_request, roomy_request, sum_of, with_random_totals,
@@ -214,10 +214,13 @@ test "longer forms follow the rules too, with their sections and pins in place" 
   set_time_limit(120s)
   var rng = random.new(1), found = 0
   has_totals = each(false, true)
+
+  // Some random totals can't be met, and it would take long to give up on each of those.
+  bound: Size = if has_totals { 2000 } else { default_max_backtracks }
   for seed in 0..if has_totals { 500 } else { 400 } {
     plain = roomy_request(edit rng)
     request = if has_totals { with_random_totals(plain, edit rng) } else { plain }
-    forms = draw(request.bank(), request.blueprint, request.count, seed) catch Blocked(_) {
+    forms = draw(request.bank(), request.blueprint, request.count, seed, bound) catch Blocked(_) {
       continue
     }
 
