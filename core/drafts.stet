@@ -95,14 +95,14 @@ pub fn Draft.obstacle(self, plan: Plan, number: Size) -> Size? {
     }
   }
 
-  if @is_rough { none } else { @barring_total(plan, number) }
+  if plan.has_totals() and not @is_rough { @barring_total(plan, number) } else { none }
 }
 
 // Returns a total that the unit would put out of reach. A form's last place is usually barred by
 // every exact total, so of several, this picks the one that balancing has missed most often.
 fn Draft.barring_total(self, plan: Plan, unit: Size) -> Size? {
   var found: Size? = none
-  for cost in plan.units[unit].costs {
+  for cost in plan.costs[unit] {
     if cost.amount <= @funds[cost.budget] { continue }
     rule = plan.budgets[cost.budget].rule
     if not (found is some(other) and @misses[other] >= @misses[rule]) { found = rule }
@@ -267,8 +267,11 @@ fn Draft.undo(edit self, plan: Plan) -> Decision? {
 fn Draft.count_unit(edit self, plan: Plan, number: Size, change: Int) {
   unit = plan.units[number]
   for amount in unit.amounts { @needs[amount.topic] -= change * amount.count }
-  for cost in unit.costs { @funds[cost.budget] -= change * cost.amount }
   for group in unit.groups { @is_group_used[group] = change > 0 }
+  if plan.has_totals() {
+    for cost in plan.costs[number] { @funds[cost.budget] -= change * cost.amount }
+  }
+
   if plan.max_shared is not none {
     for form in @holders[number] { @shared[form] += change * unit.items.size }
   }

@@ -48,11 +48,11 @@ pub fn Penalties.allow(
   most = if @sum == 0.0 { 0.0 } else { @sum - price }
 
   var before = 0.0, after = 0.0
-  costs = plan.units[joining[0]].costs
+  costs = plan.costs[joining[0]]
   for at, cost in costs {
     gauge = @budgets[cost.budget]
     before += gauge.penalty(0.0)
-    after += gauge.penalty(net(leaving, joining, unit => F64(plan.units[unit].costs[at].amount)))
+    after += gauge.penalty(net(leaving, joining, unit => F64(plan.costs[unit][at].amount)))
     if after > most { return false }
   }
 
@@ -60,7 +60,7 @@ pub fn Penalties.allow(
     (ration, gauge) = @rations[cost.budget] else continue
     before += gauge.penalty(0.0)
     after += gauge.penalty(net(leaving, joining, unit => {
-      ration.share_of(draft, plan, unit, plan.units[unit].costs[at].amount)
+      ration.share_of(draft, plan, unit, plan.costs[unit][at].amount)
     }))
 
     if after > most { return false }
@@ -81,7 +81,7 @@ pub fn Penalties.record(edit self, draft: Draft, plan: Plan, leaving: [Size], jo
 }
 
 fn Penalties.count_unit(edit self, draft: Draft, plan: Plan, unit: Size, change: F64) {
-  for cost in plan.units[unit].costs {
+  for cost in plan.costs[unit] {
     @budgets[cost.budget].excess += change * F64(cost.amount)
     if edit @rations[cost.budget] is some((ration, gauge)) {
       gauge.excess += change * ration.share_of(draft, plan, unit, cost.amount)

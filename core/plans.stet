@@ -12,6 +12,9 @@ pub data Plan {
   rules: List<Rule>,
   max_shared: Size?,
   budgets: List<Budget> = [],
+  // For each unit, what it takes from each budget that covers its section. It's empty if there are
+  // no totals, and isn't part of Unit, since a larger Unit would slow those requests down.
+  costs: List<List<Cost>> = [],
 }
 
 // The positions of the two rules that every plan has.
@@ -35,8 +38,6 @@ pub data Unit {
   limit: Limit?,
   // The limits of its retired items, which are those whose own max_uses is 0.
   retired: List<Size>,
-  // What it takes from each budget that covers its section.
-  costs: List<Cost> = [],
 }
 
 pub data Amount { topic: Size, count: Size }

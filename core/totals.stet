@@ -121,9 +121,10 @@ fn typical_step(lists: [PriceList]) -> Int {
 
 fn add_budget(edit plan: Plan, take budget: Budget) {
   number = plan.budgets.size
+  plan.costs.grow_to(plan.units.size, [])
   for list in budget.price_lists {
     for offer in list.offers {
-      edit costs = plan.units[offer.unit].costs
+      edit costs = plan.costs[offer.unit]
       if costs.last()?.budget != number { costs.push(Cost { budget: number, amount: 0 }) }
       costs[costs.size - 1].amount += offer.cost
     }
