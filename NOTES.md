@@ -40,6 +40,9 @@ None.
   bank has, and two totals of one measure in the same list.
 - The least used items are taken first, unless that would make a repeat, miss a total or leave a gap
   that no bundle fills, or attempts that had them have failed.
+- A form that misses a total has items swapped for others, aiming at the least reuse that meets it.
+  Under a limit on reuse, so does one that has more than its share of the items that later forms need
+  for their totals. A swap isn't a backtrack.
 - Backtracks go first on finding the forms at all, and only those left over go on replacing repeats,
   so a `max_backtracks` of 0 replaces none. A repeat that's met on the way is a dead end. Repeats
   that remain are moved towards the end of the list.
@@ -48,6 +51,9 @@ None.
   against the first rule found to bar it. The rule with the highest count is named. In a topic with
   too few uses, each item or bundle that can't be on every form counts once, against the rule that
   allows it on the fewest.
+- A total bars an item if the form couldn't then meet it even with each topic's best item in every
+  place that's left. Totals are looked at last, and only once swapping has had its turn. Of several
+  that bar an item, the one that swapping has missed most often is blamed.
 - A request that counting alone rules out is `:impossible` without a search. A count that can't be
   made up is then named ahead of a topic with too few uses, that ahead of too much overlap in all,
   and that ahead of a total that's out of reach. In counting uses, a bundle which doesn't fit the

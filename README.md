@@ -1,7 +1,7 @@
 # variedforms
-Draws many different questionnaires from one item bank to a common blueprint. It limits reuse and
-overlap, shuffles sections, items and choices around what you pin, and gives each form a key that
-translates responses back to the bank. It reads no files, clock or random source.
+Draws many different questionnaires from one item bank to a common blueprint. It limits reuse,
+overlap and totals such as points, shuffles sections, items and choices around what you pin, and gives
+each form a key that translates responses back to the bank. It reads no files, clock or random source.
 
 Add it with `stet add DIR quiz/variedforms`, where DIR is this folder.
 
@@ -40,9 +40,26 @@ All positions count from 0, and a limit that's left out is no limit.
 | At most one of some items on a form | Their ids, in `never_together` |
 | No item on more than so many forms | `Blueprint.max_uses`. An item's own `max_uses` replaces it |
 | No two forms with more than so many items in common | `Blueprint.max_shared` |
+| Forms that are equally hard, equally long or worth the same | `Item.measures`, and a `Total` in `Blueprint.totals` |
+| The same for one section's questions | A `Total` in `Section.totals` |
 | A section that keeps its position among those that ask for anything | `Section.is_pinned` |
 | An item or its bundle at the start or end of its section | `Item.pin`, as `:first` or `:last` |
 | Choices that keep their positions, such as "None of these" or a whole scale | `Item.pinned_choices` |
+
+## Totals
+An item's `measures` are named whole numbers, up to a billion either way, such as
+`Map.of_pairs([("points", 2), ("seconds", 90), ("hard", 1)])`. One that's left out counts as 0, and
+respondents aren't shown them. A `Total` names a measure, and gives its `least`, its `most` or both,
+as in `Total { measure: "seconds", least: 7440, most: 7560 }`. Both ends are included, so give the same
+number twice for an exact total.
+
+Each form starts from the least used items, and some are then swapped until it meets its totals. A
+total that's far from the bank's average has to use some items more than others.
+
+Exact totals, several at once, and ones well away from the average usually take no backtracking.
+**A very tight request may be given up on,** although forms exist. That happens when two totals
+together need nearly every use of the same items, when a bank of bundles is pushed to its limit, or
+when very few choices of items hit the totals exactly. So give a measure such as seconds a range.
 
 ## What you get
 `draw(bank, blueprint, count, seed)` returns `count` forms, and the same arguments give the same ones.
@@ -77,12 +94,16 @@ When repeats can't be avoided, the search can't always be sure of that, above al
 reuse. It then uses all of `max_backtracks`, so a huge bound can make even a draw that succeeds slow.
 
 ## When it fails
-A mistake, such as an unknown id or a topic that's counted twice, fails with a `BankError` or a
-`BlueprintError`. A search that finds no forms fails with `Blocked`, and never returns just some.
+A mistake, such as an unknown id, a topic that's counted twice or a total of a measure that no item
+has, fails with a `BankError` or a `BlueprintError`. A search that finds no forms fails with `Blocked`,
+and never returns just some.
 - `blocked.rule` is the rule that blocked it most, and `blocked.blames` ranks all that did.
 - If no choice of a topic's items and bundles adds up to its count, the request is `:impossible`
   whatever `max_backtracks` is, and that count is named. Retired items, whose own `max_uses` is 0, are
   left out with their bundles, and their limits are listed after the counts.
+- Each total is a rule of its own, `:total(measure)` or `:section_total(section, measure)`. If there's
+  no other shortage, and even the best items couldn't reach a total, each used as often as it may be,
+  the request is `:impossible` whatever `max_backtracks` is. Just those totals are then named.
 - `blocked.outcome` is `:impossible` if no such forms exist. It's `:gave_up` if the search took back
   `max_backtracks` choices (100,000 unless you pass another number) without settling that. A request
   that's very near the limit of what's possible can end this way, and a looser rule, another seed or
@@ -91,6 +112,9 @@ A mistake, such as an unknown id or a topic that's counted twice, fails with a `
 
 From a bank of 10,000 items with every kind of rule, 1,000 forms of 100 questions take about 0.3 s, and
 10,000 forms take about 8 s. With `max_shared`, the time grows with the square of the number of forms.
+With three totals, those 1,000 forms take 1 s, or about 4 s if the totals are far from the average.
+A total that can't be met for a reason that counting misses, such as an odd total of even items, is
+slow to give up on: 15 to 45 s for forms of 100 at the default bound, and less with a lower one.
 
 ## What's proved
 Nothing proves that `draw` ends or that it never panics.
@@ -114,10 +138,14 @@ Nothing proves that `draw` ends or that it never panics.
   back. That no forms exist in those two cases is only tested.
 - When it finds that some sizes can't add up to a count, no choice of them does. Listing the sizes of
   a topic's remaining items and bundles is only tested.
+- In counting whether a total is within reach, no way of filling a topic's places with the uses that
+  it's given does better than the one that it counts on. Listing the items' values and uses, and
+  comparing the topics' sum with the total, are only tested.
 
 **Checked on every call,** by a check that's proved to pass nothing else. If the search or the shuffle
 ever broke one of these, `draw` would panic and return no forms.
 - Each form meets every topic's count exactly, with no other items and none twice.
+- Each form is within every total, for the whole form and for each section.
 - Each bundle is whole, side by side and in order, or absent. Items that must never meet don't.
 - No item is on more forms than allowed, and no two forms share more items than allowed.
 - Each question is in the section that counts its topic, and each section is in one piece.
@@ -126,14 +154,16 @@ ever broke one of these, `draw` would panic and return no forms.
 
 **Only tested:**
 - That the search finds forms when they exist, and says `:impossible` only when they don't. Thousands
-  of small requests, with sections and pins, are compared with a model that tries every combination.
-  Hundreds of larger ones are built around forms that are known to exist, and a few of the tightest
-  are given up on.
+  of small requests, with sections, pins and totals, are compared with a model that tries every
+  combination. Hundreds of larger ones are built around forms that are known to exist, and a few of
+  the tightest are given up on.
+- That ordinary totals are met within the default bound, with the least used items that they allow.
 - That forms differ when they can, and that the reuse stays even. For small requests, the model finds
   no set of forms with fewer repeats. Larger ones get as many different forms as are known to exist.
 - That blame goes to the right rules. A model works it out again at each dead end of small requests.
-  Others check when counting finds a shortage, and the blame for a count that can't be made up. The
-  blame for any other shortage has only examples.
+  Others check when counting finds a shortage, and the blame for a count that can't be made up or a
+  total that's out of reach. The blame for any other shortage has only examples, and so does which
+  total is blamed when several bar an item.
 - That items with the same pin keep the bank's order.
 - That the shuffle is fair, and is unrelated from one form or seed to the next.
 - That mistakes are refused, the words of each failure, and the JSON.
