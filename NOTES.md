@@ -1,7 +1,12 @@
 # Notes
 
 ## Open questions
-None.
+The ticket on ordering doesn't mention bundles or pins. Rules 2 and 6 outrank a section's order, which
+leaves two choices:
+- Where should a bundle go in an ordered section? It goes by its items' average, though its first or
+  its hardest item could decide instead.
+- Should several items with the same pin be ordered among themselves? They aren't, since the bank's
+  order is how I say which of them opens or closes the section.
 
 ## Rules that must always hold
 1. Every form has exactly the number of items that I asked for in each topic, and no item twice.
@@ -17,10 +22,18 @@ None.
 9. Avoiding repeats never breaks another rule, never costs me my forms, and is never blamed.
 10. Every form is within every total that I set, for the whole form and for each section.
 11. Meeting a total never breaks another rule.
+12. Ordering a section never changes which items each form has for my seed, or whether forms are found.
+13. A request that orders no section gives the same forms for its seed as it did before sections could
+    be ordered.
 
 ## Other rules
-- A section is a named group of topics. Both the order of the sections and the order inside each are
-  shuffled.
+- A section is a named group of topics. The order of the sections is shuffled, and so is the order
+  inside each one that names no measure to be ordered by.
+- A section that names a measure is asked in order of it, lowest or highest first, whatever the topics
+  are. The measure needn't have a total. Equal values are shuffled, afresh for each form.
+- In an ordered section, pinned items and their bundles stay at the start or the end, whatever their
+  values. Any other bundle goes by its items' exact average, and keeps its own order. So the questions
+  between the pins are wholly in order whenever their bundles allow that.
 - A section that asks for nothing isn't on the form, so a pinned section's position is counted among
   those that a respondent sees.
 - A bundle is on a form in one run, so one whose topics are asked for in two sections is refused.
@@ -31,13 +44,14 @@ None.
   two items of one group, or is pinned both first and last, is refused.
 - A bundle is limited by the lowest `max_uses` of its items. An item whose own `max_uses` is 0 is
   retired, and is never drawn. A blueprint's `max_uses` of 0 retires nothing, and is blamed itself.
-- Items with the same pin are asked in the bank's order. A bundle, which keeps its own order, goes
-  where its first pinned item would.
-- A measure that an item lacks counts as 0, a bundle counts for all of its items, and a section that
-  asks for nothing adds up to 0. Both ends of a total are included.
+- Items with the same pin are asked in the bank's order, even in an ordered section. A bundle, which
+  keeps its own order, goes where its first pinned item would.
+- A measure that an item lacks counts as 0, in a total and in an order. In a total, a bundle counts for
+  all of its items, a section that asks for nothing adds up to 0, and both ends are included.
 - These are refused even if no forms are asked for: an item's measure beyond a billion either way, a
-  total with neither end or with its least above its most, a total of a measure that no item in the
-  bank has, and two totals of one measure in the same list.
+  total with neither end or with its least above its most, a total or an order of a measure that no
+  item in the bank has, even in a section that asks for nothing, and two totals of one measure in the
+  same list.
 - The least used items are taken first, unless that would make a repeat, miss a total or leave a gap
   that no bundle fills, or attempts that had them have failed.
 - A form that misses a total has items swapped for others, aiming at the least reuse that meets it.
