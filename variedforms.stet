@@ -25,6 +25,7 @@ pub type Blueprint = blueprints.Blueprint
 pub type Section = blueprints.Section
 pub type Quota = blueprints.Quota
 pub type Total = blueprints.Total
+pub type Order = blueprints.Order
 pub type BlueprintError = blueprints.BlueprintError
 
 pub type Form = forms.Form

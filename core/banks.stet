@@ -150,6 +150,10 @@ fn Bank.check_bundles(self) fails BankError {
   }
 }
 
+internal fn Bank.has_measure(self, measure: Str) -> Bool {
+  @items.any(item => item.measures.has(measure))
+}
+
 // Pinning one item of a bundle pins all of it.
 pub fn Bank.pin_of(self, bundle: [Size]) -> Pin {
   pinned = bundle.first_where(at => @items[at].pin != :free) else return :free

@@ -8,6 +8,15 @@ pub data Quota { topic: Text, count: Size }
 // What the items' values of a measure add up to is at least `least`, and at most `most`.
 pub data Total { measure: Text, least: Int? = none, most: Int? = none }
 
+// Each case holds the measure that a section's questions are ordered by.
+pub type Order = lowest_first(Text) | highest_first(Text)
+
+internal fn Order.measure(self) -> Str {
+  match self {
+    :lowest_first(measure) | :highest_first(measure) => measure
+  }
+}
+
 // A pinned section keeps its position among the sections, and the others are shuffled around it.
 pub data Section {
   name: Text,
@@ -15,6 +24,8 @@ pub data Section {
   is_pinned: Bool = false,
   // These cover only the section's own questions.
   totals: List<Total> = [],
+  // With none, the questions are shuffled. Either way, pins hold and bundles stay whole.
+  order: Order? = none,
 }
 
 // Whether the section has no questions, and so isn't on any form.
@@ -38,7 +49,7 @@ pub type BlueprintError =
   | duplicate_topic(Text)
   // The bundle with these ids has topics in two sections, so it couldn't be kept in one piece.
   | bundle_spans_sections(List<Text>)
-  // Each of these holds the measure of the total that's at fault.
+  // Each of these holds the measure of the total or the order that's at fault.
   | total_without_ends(Text)
   | least_above_most(Text)
   | unknown_measure(Text)

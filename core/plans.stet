@@ -85,7 +85,16 @@ pub fn Plan.new(bank: Bank, blueprint: Blueprint) -> Plan fails BlueprintError {
   }
 
   add_totals(edit plan, bank, blueprint, facts.map(fact => fact.topic))
+  check_orders(bank, blueprint)
   plan
+}
+
+// Nothing else in a plan depends on the orders, so they can't change which items are drawn.
+fn check_orders(bank: Bank, blueprint: Blueprint) fails BlueprintError {
+  for section in blueprint.sections {
+    order = section.order else continue
+    if not bank.has_measure(order.measure()) { fail :unknown_measure(order.measure()) }
+  }
 }
 
 type ItemFacts {

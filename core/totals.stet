@@ -59,7 +59,7 @@ fn check_totals(bank: Bank, totals: [Total]) fails BlueprintError {
       fail :least_above_most(measure)
     }
 
-    if not bank.items.any(item => item.measures.has(measure)) { fail :unknown_measure(measure) }
+    if not bank.has_measure(measure) { fail :unknown_measure(measure) }
     if not seen.put(measure) { fail :duplicate_total(measure) }
   }
 }

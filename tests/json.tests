@@ -42,3 +42,19 @@ test "totals can be saved, for the form and for a section" {
   expect blueprint.totals == [Total { measure: "points", least: -1, most: 9 }]
   expect json.decode_strict<Blueprint>(json.encode(blueprint)) == blueprint
 }
+
+test "a section's order can be saved" {
+  saved = `{"name": "Home", "quotas": [], "order": {"lowest_first": "difficulty"}}`
+  blueprint = json.decode_strict<Blueprint>("\{\"sections\": [{saved}]}")
+  expect blueprint.sections[0].order == :lowest_first("difficulty")
+  expect json.decode_strict<Blueprint>(json.encode(blueprint)) == blueprint
+}
+
+test "a blueprint that was saved before sections had orders opens with none" {
+  quotas = `[{"topic":"home","count":2}]`
+  section = "\{\"name\":\"All\",\"quotas\":{quotas},\"is_pinned\":false,\"totals\":[]}"
+  saved = "\{\"sections\":[{section}],\"totals\":[]}"
+  blueprint = json.decode_strict<Blueprint>(saved)
+  expect blueprint.sections[0].order is none and blueprint == asking([("home", 2)])
+  expect json.encode(blueprint) == saved
+}
