@@ -73,6 +73,23 @@ test "totals are met under a limit on overlap that's tight without them" {
   expect_exams(bank, draw(bank, blueprint, 12, seed: each(0..3)), hard: 25)
 }
 
+test "exams that run from short questions to long ones have the items that they would have had" {
+  bank = Bank.new(exam_items())
+  shuffled = exam([exactly("points", 200)])
+  var ordered = copy shuffled
+  for edit section in ordered.sections { section.order = :lowest_first("seconds") }
+  seed = each(0..20)
+  forms = draw(bank, ordered, 12, seed)
+  expect forms.map(form => form.items.sorted())
+    == draw(bank, shuffled, 12, seed).map(form => form.items.sorted())
+
+  for form in forms {
+    for section in items_of(bank, form).chunks(20) {
+      expect section.map(item => sum_of([item], "seconds")).is_sorted()
+    }
+  }
+}
+
 // Twenty items are worth 2 points, and twenty are worth 4.
 fn even_bank() -> Bank {
   Bank.new(
