@@ -1,11 +1,14 @@
 // Compares `draw` on small requests with a model that tries every combination. The model is written
 // from the rules in NOTES.md, and calls none of the package's code.
 
-import random
-import variedforms { Blocked, Form, Item, Pin, Response, Total, default_max_backtracks, draw }
+import random { Rng }
+import variedforms {
+  Blocked, Form, Item, Order, Pin, Response, Total, default_max_backtracks, draw,
+}
 import ./helpers { blockage, count_different, ids_of }
 import ./requests {
-  Request, crowded_request, random_request, roomy_request, sum_of, with_random_totals,
+  Request, crowded_request, random_request, roomy_request, sum_of, with_random_orders,
+  with_random_totals,
 }
 
 fn Request.allows_form(self, ids: [Text]) -> Bool {
@@ -107,6 +110,7 @@ fn check_sections(request: Request, form: Form) {
     ids = copy ids_of(form)[start..start + run.size]
     expect ids.all(id => asked[given].quotas.any(quota => quota.topic == request.item(id).topic))
     check_item_pins(request, ids)
+    if asked[given].order is some(order) { check_order(request, order, ids) }
     start += run.size
   }
 }
@@ -115,6 +119,35 @@ fn check_item_pins(request: Request, section: [Text]) {
   first = request.pinned(section, :first)
   last = request.pinned(section, :last)
   expect section.first_items(first.size) == first and section.last_items(last.size) == last
+}
+
+fn check_order(request: Request, order: Order, section: [Text]) {
+  free = section.filter(id => request.bundle_of(id).all(mate => request.item(mate).pin == :free))
+  bundles = free.filter(id => request.bundle_of(id)[0] == id).map(id => request.bundle_of(id))
+  runs = bundles.map(bundle => bundle.map(id => rank(request.item(id), order)))
+  expect runs.map(run => F64(run.sum()) / F64(run.size)).is_sorted()
+
+  // Bundles only excuse a question that's out of order if no arrangement of them would do.
+  expect runs.flat_map(run => run).is_sorted() or not can_be_sorted(runs)
+}
+
+// An item with a lower rank should be asked earlier.
+fn rank(item: Item, order: Order) -> Int {
+  match order {
+    :lowest_first(measure) => sum_of([item], measure)
+    :highest_first(measure) => -sum_of([item], measure)
+  }
+}
+
+fn can_be_sorted(runs: [List<Int>]) -> Bool {
+  for at, run in runs {
+    if not run.is_sorted() { return false }
+    if runs[..at].any(other => not (run + other).is_sorted() and not (other + run).is_sorted()) {
+      return false
+    }
+  }
+
+  true
 }
 
 // Those of the items that have this pin, in the bank's order, each with the rest of its bundle.
@@ -229,4 +262,37 @@ test "longer forms follow the rules too, with their sections and pins in place" 
   }
 
   expect found > 300
+}
+
+// Returns whether forms were found. Either way, ordering mustn't change what the search comes to.
+fn check_ordered(plain: Request, seed: Int, edit rng: Rng) -> Bool {
+  ordered = with_random_orders(plain, edit rng)
+  bank = plain.bank()
+  shuffled = draw(bank, plain.blueprint, plain.count, seed, 200) catch Blocked(blocked) {
+    expect draw(bank, ordered.blueprint, plain.count, seed, 200) fails Blocked(again)
+      and again == blocked
+
+    return false
+  }
+
+  forms = draw(bank, ordered.blueprint, plain.count, seed, 200)
+  check_forms(ordered, forms)
+  expect forms.map(form => form.items.sorted()) == shuffled.map(form => form.items.sorted())
+  true
+}
+
+test "ordered sections follow the rules, and change neither the items drawn nor a failure" {
+  set_time_limit(120s)
+  var rng = random.new(1), found = 0
+  for seed in 0..900 {
+    plain = match seed % 3 {
+      0 => random_request(edit rng)
+      1 => crowded_request(edit rng)
+      else => roomy_request(edit rng)
+    }
+
+    if check_ordered(with_random_totals(plain, edit rng), seed, edit rng) { found += 1 }
+  }
+
+  expect 300 < found < 800
 }

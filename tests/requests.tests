@@ -137,6 +137,20 @@ pub fn with_random_totals(take request: Request, edit rng: Rng) -> Request {
   request
 }
 
+// Orders most of the sections. The request has to have the measures that with_random_totals gives.
+pub fn with_random_orders(take request: Request, edit rng: Rng) -> Request {
+  for edit section in request.blueprint.sections {
+    measure: Text = if rng.chance(0.8) { "points" } else { "hard" }
+    section.order = match rng.below(5) {
+      0 | 1 => :lowest_first(measure)
+      2 | 3 => :highest_first(measure)
+      else => none
+    }
+  }
+
+  request
+}
+
 fn random_totals(items: [Item], chance: F64, edit rng: Rng) -> List<Total> {
   var totals = List<Total>()
   measures: [Str] = ["points", "hard"]
