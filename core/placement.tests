@@ -60,3 +60,30 @@ test "a pinned item or bundle that's out of place is caught" {
   expect not accepts_items("B7 A0 A1 A2 A3 A5 A6 A4")
   expect not accepts_items("A5 A6 A0 A1 A2 A3 A4 B7")
 }
+
+// Items 0 to 5 are in section A, which is ordered, and 6 and 7 are in B, which isn't. Item 0 is
+// pinned first and 5 last. Items 3 and 4 are a bundle, whose average is between those of 1 and 2.
+fn accepts_order(order: Order, layout: Str) -> Bool {
+  values = [9, 0, 1, 3, -2, -9, 2, 1]
+  var items = List.filled_by(8, at => Item { id: "{at}", topic: if at < 6 { "A" } else { "B" } })
+  for at, value in values {
+    if value != 0 { items[at].measures["hard"] = value }
+  }
+
+  items[0].pin = :first
+  items[5].pin = :last
+  blueprint = Blueprint { sections: [Section { ..section("A", 6), order }, section("B", 2)] }
+  check_placement(Bank.new(items, [["3", "4"]]), blueprint, [form_of(layout)])
+}
+
+test "an order leaves out pinned items, other sections and the inside of a bundle" {
+  expect accepts_order(:lowest_first("hard"), "A0 A1 A3 A4 A2 A5 B6 B7")
+  expect accepts_order(:highest_first("hard"), "B7 B6 A0 A2 A3 A4 A1 A5")
+}
+
+test "an item or a bundle that's out of order is caught" {
+  expect not accepts_order(:highest_first("hard"), "A0 A1 A3 A4 A2 A5 B6 B7")
+  order = each(Order.lowest_first("hard"), Order.highest_first("hard"))
+  middle = each("A3 A4 A1 A2", "A1 A2 A3 A4", "A3 A4 A2 A1", "A2 A1 A3 A4")
+  expect not accepts_order(order, "B6 B7 A0 {middle} A5")
+}
