@@ -1,7 +1,8 @@
 # variedforms
 Draws many different questionnaires from one item bank to a common blueprint. It limits reuse,
 overlap and totals such as points, shuffles sections, items and choices around what you pin, and gives
-each form a key that translates responses back to the bank. It reads no files, clock or random source.
+each form a key that translates responses back to the bank. A section can also run from easy to hard.
+It reads no files, clock or random source.
 
 Add it with `stet add DIR quiz/variedforms`, where DIR is this folder.
 
@@ -42,6 +43,7 @@ All positions count from 0, and a limit that's left out is no limit.
 | No two forms with more than so many items in common | `Blueprint.max_shared` |
 | Forms that are equally hard, equally long or worth the same | `Item.measures`, and a `Total` in `Blueprint.totals` |
 | The same for one section's questions | A `Total` in `Section.totals` |
+| A section that runs from easy to hard | `Section.order`, as `:lowest_first(measure)` or `:highest_first(measure)` |
 | A section that keeps its position among those that ask for anything | `Section.is_pinned` |
 | An item or its bundle at the start or end of its section | `Item.pin`, as `:first` or `:last` |
 | Choices that keep their positions, such as "None of these" or a whole scale | `Item.pinned_choices` |
@@ -60,6 +62,22 @@ Exact totals, several at once, and ones well away from the average usually take 
 **A very tight request may be given up on,** although forms exist. That happens when two totals
 together need nearly every use of the same items, when a bank of bundles is pushed to its limit, or
 when very few choices of items hit the totals exactly. So give a measure such as seconds a range.
+
+## From easy to hard
+Give a section an `order` that names one of your items' measures. The measure needn't have a total.
+
+```stet
+Section { name: "World", quotas, order: :lowest_first("difficulty") }
+Section { name: "World", quotas, order: :highest_first("percent_right") }
+```
+In JSON, that's `"order": {"lowest_first": "difficulty"}`. The section's questions are then asked in
+that order, whatever their topics are, and the key fits them. An item that lacks the measure counts as
+0, and equal values are shuffled afresh for each form. Each form has the same items that it would have
+had with no order.
+
+**Pins and bundles come before the order.** Pinned items stay at the start or end of the section, in
+the bank's order, and the rest are ordered between them. A bundle stays side by side and in its own
+order, and goes where its items' average puts it.
 
 ## What you get
 `draw(bank, blueprint, count, seed)` returns `count` forms, and the same arguments give the same ones.
@@ -94,9 +112,9 @@ When repeats can't be avoided, the search can't always be sure of that, above al
 reuse. It then uses all of `max_backtracks`, so a huge bound can make even a draw that succeeds slow.
 
 ## When it fails
-A mistake, such as an unknown id, a topic that's counted twice or a total of a measure that no item
-has, fails with a `BankError` or a `BlueprintError`. A search that finds no forms fails with `Blocked`,
-and never returns just some.
+A mistake, such as an unknown id, a topic that's counted twice or a total or an order of a measure that
+no item has, fails with a `BankError` or a `BlueprintError`. A search that finds no forms fails with
+`Blocked`, and never returns just some.
 - `blocked.rule` is the rule that blocked it most, and `blocked.blames` ranks all that did.
 - If no choice of a topic's items and bundles adds up to its count, the request is `:impossible`
   whatever `max_backtracks` is, and that count is named. Retired items, whose own `max_uses` is 0, are
@@ -112,6 +130,7 @@ and never returns just some.
 
 From a bank of 10,000 items with every kind of rule, 1,000 forms of 100 questions take about 0.3 s, and
 10,000 forms take about 8 s. With `max_shared`, the time grows with the square of the number of forms.
+Ordering every section adds about 0.03 s to 1,000 forms.
 With three totals, those 1,000 forms take 1 s, or about 4 s if the totals are far from the average.
 A total that can't be met for a reason that counting misses, such as an odd total of even items, is
 slow to give up on: 15 to 45 s for forms of 100 at the default bound, and less with a lower one.
@@ -151,6 +170,8 @@ ever broke one of these, `draw` would panic and return no forms.
 - Each question is in the section that counts its topic, and each section is in one piece.
 - A pinned section keeps its position among those that ask for anything, and pinned items and their
   bundles are at the start or end of their section.
+- Between its pinned items, an ordered section is in order of its measure, with each bundle counted as
+  its items' average.
 
 **Only tested:**
 - That the search finds forms when they exist, and says `:impossible` only when they don't. Thousands
@@ -165,5 +186,9 @@ ever broke one of these, `draw` would panic and return no forms.
   total that's out of reach. The blame for any other shortage has only examples, and so does which
   total is blamed when several bar an item.
 - That items with the same pin keep the bank's order.
+- That ordering a section changes neither the items on each form nor a failure, and that a request
+  with no order gives the forms that it gave before there were orders.
+- That equal values are shuffled in an ordered section, and that its bundles put no question out of
+  order if some arrangement of them wouldn't.
 - That the shuffle is fair, and is unrelated from one form or seed to the next.
 - That mistakes are refused, the words of each failure, and the JSON.
