@@ -144,25 +144,22 @@ Nothing proves that `draw` ends or that it never panics.
   `locate` leads from those back to the same response.
 
 **Proved of the search:**
-- In finding forms, it goes on from at most `max_backtracks` dead ends, and doesn't give up any
-  sooner. A draw that succeeds has backtracked no more often than that in all, counting the search
-  for different forms. That doesn't limit its time, or the choices that it discards when it starts
-  again.
-- Once it has found forms, with repeats or not, the draw doesn't fail.
-- At a dead end, each candidate that's barred counts once against the rule that's found to bar it,
-  and nothing else counts. No count is lost later. Listing the candidates and finding that rule are
-  only tested.
-- `Blocked` ranks every rule that was counted, and names one with the highest count.
-- It says `:impossible` only when its counting finds a shortage, or it has no choice left to take
-  back. That no forms exist in those two cases is only tested.
-- When it finds that some sizes can't add up to a count, no choice of them does. Listing the sizes of
-  a topic's remaining items and bundles is only tested.
-- In counting whether a total is within reach, no way of filling a topic's places with the uses that
-  it's given does better than the one that it counts on. Listing the items' values and uses, and
-  comparing the topics' sum with the total, are only tested.
+- A draw that succeeds returns as many forms as you asked for. Once forms have been found, looking for
+  different ones can't make it fail.
+- It goes on from at most `max_backtracks` dead ends, and doesn't give up any sooner. A draw that
+  succeeds stays within that bound even with its search for different forms. The bound doesn't limit
+  its time, or the choices that it discards when it starts again.
+- At a dead end, each item or bundle that was barred counts once against the rule that barred it.
+  Nothing else counts, and no count is lost. `Blocked` ranks every rule that was counted, and names
+  one with the highest count. Finding those items, and the rule that barred each, is only tested.
 
-**Checked on every call,** by a check that's proved to pass nothing else. If the search or the shuffle
-ever broke one of these, `draw` would panic and return no forms.
+**That `:impossible` means no such forms exist isn't proved.** Only two sums behind it are, and
+gathering their numbers from your bank and acting on their answers are only tested:
+- If it finds that a topic's items and bundles can't add up to its count, no choice of them does.
+- In judging whether a total is within reach, it never underrates the best that a topic's items can do.
+
+**Checked on every call,** by a check that's proved to let no breach through. If the search or the
+shuffle ever broke one of these rules, `draw` would panic and return no forms.
 - Each form meets every topic's count exactly, with no other items and none twice.
 - Each form is within every total, for the whole form and for each section.
 - Each bundle is whole, side by side and in order, or absent. Items that must never meet don't.
@@ -177,18 +174,18 @@ ever broke one of these, `draw` would panic and return no forms.
 - That the search finds forms when they exist, and says `:impossible` only when they don't. Thousands
   of small requests, with sections, pins and totals, are compared with a model that tries every
   combination. Hundreds of larger ones are built around forms that are known to exist, and a few of
-  the tightest are given up on.
+  the tightest are given up on. A roomy request can be given up on too, if large blocks of items in
+  different topics must never meet (see REVIEWS.md).
 - That ordinary totals are met within the default bound, with the least used items that they allow.
 - That forms differ when they can, and that the reuse stays even. For small requests, the model finds
   no set of forms with fewer repeats. Larger ones get as many different forms as are known to exist.
-- That blame goes to the right rules. A model works it out again at each dead end of small requests.
-  Others check when counting finds a shortage, and the blame for a count that can't be made up or a
-  total that's out of reach. The blame for any other shortage has only examples, and so does which
-  total is blamed when several bar an item.
+- That blame goes to the right rules. It's compared with a model at each dead end of small requests,
+  and for a count that can't be made up or a total that's out of reach. Only examples test it for any
+  other shortage, or when several totals bar one item.
 - That items with the same pin keep the bank's order.
 - That ordering a section changes neither the items on each form nor a failure, and that a request
   with no order gives the forms that it gave before there were orders.
-- That equal values are shuffled in an ordered section, and that its bundles put no question out of
-  order if some arrangement of them wouldn't.
+- That equal values are shuffled in an ordered section, and that its unpinned questions are wholly in
+  order whenever their bundles allow that.
 - That the shuffle is fair, and is unrelated from one form or seed to the next.
 - That mistakes are refused, the words of each failure, and the JSON.
