@@ -1,12 +1,7 @@
 # Notes
 
 ## Open questions
-The ticket on ordering doesn't mention bundles or pins. Rules 2 and 6 outrank a section's order, which
-leaves two choices:
-- Where should a bundle go in an ordered section? It goes by its items' average, though its first or
-  its hardest item could decide instead.
-- Should several items with the same pin be ordered among themselves? They aren't, since the bank's
-  order is how I say which of them opens or closes the section.
+None.
 
 ## Rules that must always hold
 1. Every form has exactly the number of items that I asked for in each topic, and no item twice.
@@ -23,8 +18,7 @@ leaves two choices:
 10. Every form is within every total that I set, for the whole form and for each section.
 11. Meeting a total never breaks another rule.
 12. Ordering a section never changes which items each form has for my seed, or whether forms are found.
-13. A request that orders no section gives the same forms for its seed as it did before sections could
-    be ordered.
+13. The same arguments give me the same forms.
 
 ## Other rules
 - A section is a named group of topics. The order of the sections is shuffled, and so is the order

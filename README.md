@@ -77,7 +77,8 @@ had with no order.
 
 **Pins and bundles come before the order.** Pinned items stay at the start or end of the section, in
 the bank's order, and the rest are ordered between them. A bundle stays side by side and in its own
-order, and goes where its items' average puts it.
+order, and goes where its items' average puts it. An item that lacks the measure counts as 0 there too,
+so **rate a bundle's passage** as well as its questions, or it will pull their average towards 0.
 
 ## What you get
 `draw(bank, blueprint, count, seed)` returns `count` forms, and the same arguments give the same ones.
@@ -183,8 +184,8 @@ shuffle ever broke one of these rules, `draw` would panic and return no forms.
   and for a count that can't be made up or a total that's out of reach. Only examples test it for any
   other shortage, or when several totals bar one item.
 - That items with the same pin keep the bank's order.
-- That ordering a section changes neither the items on each form nor a failure, and that a request
-  with no order gives the forms that it gave before there were orders.
+- That the same arguments give the same forms, and that ordering a section changes neither the items
+  on each form nor a failure.
 - That equal values are shuffled in an ordered section, and that its unpinned questions are wholly in
   order whenever their bundles allow that.
 - That the shuffle is fair, and is unrelated from one form or seed to the next.

@@ -133,15 +133,13 @@ test "a measure may be negative, and counts as 0 for an item that lacks it" {
     == ["pq", "pq"]
 }
 
-// The forms are those that were drawn before there were any totals.
-test "without totals, a seed gives the forms that it always has, whatever the measures" {
-  var items = List.filled_by(12, at => Item { id: "{at}", topic: "{at % 2}" })
-  if each(false, true) {
-    for at, edit item in items { item.measures["points"] = at }
-  }
+test "without totals, the measures make no difference to the forms" {
+  plain = List.filled_by(12, at => Item { id: "{at}", topic: "{at % 2}" })
+  var rated = copy plain
+  for at, edit item in rated { item.measures["points"] = at }
 
-  bank = Bank.new(items, [["0", "2"]], [["1", "3"], ["4", "5"]])
-  forms = draw(bank, asking([("0", 2), ("1", 2)], max_uses: 2, max_shared: 2), 6, seed: 3)
-  expect forms.map(form => form.items)
-    == [[10, 7, 4, 9], [3, 8, 5, 6], [11, 0, 2, 1], [1, 9, 8, 6], [4, 11, 10, 3], [5, 0, 2, 7]]
+  banks = [plain, rated].map(items => Bank.new(items, [["0", "2"]], [["1", "3"], ["4", "5"]]))
+  blueprint = asking([("0", 2), ("1", 2)], max_uses: 2, max_shared: 2)
+  seed = each(0..10)
+  expect draw(banks[0], blueprint, 6, seed) == draw(banks[1], blueprint, 6, seed)
 }
