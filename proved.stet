@@ -45,3 +45,21 @@ pub fn locating_undoes_translation(
   original = form.key.translate(response) catch _ { return true }
   form.key.locate(original) == response
 }
+
+// With no limit on reuse or overlap, a seed and a bound that give one form give any number of them.
+// Items may be retired.
+pub fn one_form_means_any_number(
+  bank: Bank,
+  blueprint: Blueprint,
+  count: Size,
+  seed: Int,
+  max_backtracks: Size,
+) -> Bool {
+  require count > 0 and blueprint.max_uses is none and blueprint.max_shared is none
+  require bank.items.all(item => item.max_uses is none or item.max_uses == 0)
+  claim result
+
+  _ = draw(bank, blueprint, 1, seed, max_backtracks) catch _ { return true }
+  forms = draw(bank, blueprint, count, seed, max_backtracks) catch _ { return false }
+  forms.size == count
+}
