@@ -19,6 +19,8 @@ None.
 11. Meeting a total never breaks another rule.
 12. Ordering a section never changes which items each form has for my seed, or whether forms are found.
 13. The same arguments give me the same forms.
+14. With no limit on reuse or overlap, if my seed and bound give me one form, they give me as many as I
+    ask for.
 
 ## Other rules
 - A section is a named group of topics. The order of the sections is shuffled, and so is the order
@@ -54,6 +56,9 @@ None.
 - Backtracks go first on finding the forms at all, and only those left over go on replacing repeats,
   so a `max_backtracks` of 0 replaces none. A repeat that's met on the way is a dead end. Repeats
   that remain are moved towards the end of the list.
+- For rule 14, a retired item isn't a limit, and nor is a `max_uses` of at least the number of forms or
+  a `max_shared` of at least a form's length. Such a request fails just as it would for one form. Forms
+  that are still missing when the bound runs out are copies of those that were found, in turn.
 - Asking for no forms returns an empty list, and a blueprint with no counts gives empty forms.
 - Each time the search can't fill a topic, every item or bundle that's barred from it counts once
   against the first rule found to bar it. The rule with the highest count is named. In a topic with

@@ -101,7 +101,8 @@ Read items and blueprints with `json.decode_strict`, since `json.decode` skips a
 ## When forms repeat
 Two forms are the same if they have the same items, in whatever order. If your rules allow as many
 different forms as you asked for, they all differ. If not, you still get all of your forms, with as
-many different ones as the search can find.
+many different ones as the search can find. **With no limit on reuse or overlap, a seed and a bound
+that give one form give as many as you ask for.**
 
 Looking for different forms comes out of the same `max_backtracks`, and has what's left once forms
 that follow your rules have been found. **If that runs out, you get forms with repeats,** and no
@@ -147,6 +148,8 @@ Nothing proves that `draw` ends or that it never panics.
 **Proved of the search:**
 - A draw that succeeds returns as many forms as you asked for. Once forms have been found, looking for
   different ones can't make it fail.
+- With no limit on reuse or overlap, a seed and a bound that give one form give any number of them.
+  That holds with retired items too.
 - It goes on from at most `max_backtracks` dead ends, and doesn't give up any sooner. A draw that
   succeeds stays within that bound even with its search for different forms. The bound doesn't limit
   its time, or the choices that it discards when it starts again.

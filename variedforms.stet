@@ -8,6 +8,7 @@ import ./core/audit
 import ./core/banks
 import ./core/blame
 import ./core/blueprints
+import ./core/copies
 import ./core/drafts
 import ./core/forms
 import ./core/keys
@@ -73,9 +74,15 @@ pub fn draw(
   claim if succeeds { drafts.Draft.backtrack.calls.size <= max_backtracks }
   claim if search.choose_units returned _ { succeeds }
 
+  // If a form may be copied, only the search for the first one can fail.
+  claim if count > 0 and copies.allows_copies(bank, blueprint, count) {
+    succeeds == finds_one_form(bank, blueprint, seed, max_backtracks)
+  }
+
   plan = Plan.new(bank, blueprint)
   var rng = random.new(seed), drawn = List<Form>()
-  found = search.choose_units(plan, count, max_backtracks, edit rng)
+  may_copy = copies.allows_copies(bank, blueprint, count)
+  found = copies.find_forms(plan, count, may_copy, max_backtracks, edit rng)
   chosen = variety.vary(plan, found, max_backtracks, edit rng)
   for number in 0..count {
     slots = layout.arrange(bank, blueprint, plan, chosen[number], edit rng)
@@ -84,4 +91,12 @@ pub fn draw(
 
   if not audit.passes(bank, blueprint, drawn) { panic("the search made forms that break a rule") }
   drawn
+}
+
+// This is only here for the claim above, which proved.stet turns into a law.
+fn finds_one_form(bank: Bank, blueprint: Blueprint, seed: Int, max_backtracks: Size) -> Bool {
+  plan = Plan.new(bank, blueprint) catch _ { return false }
+  var rng = random.new(seed)
+  _ = search.choose_units(plan, 1, max_backtracks, edit rng) catch _ { return false }
+  true
 }

@@ -1,5 +1,6 @@
 import random
 import variedforms { Blocked, draw }
+import ./copies { allows_copies, find_forms }
 import ./search { choose_units }
 import /tests/helpers { asking, bundled_bank, count_different }
 import /tests/requests { crowded_request, random_request, with_random_totals }
@@ -17,7 +18,8 @@ test "however few backtracks there are, looking for new forms loses none, and ch
     budget = Size(rng.below(1 << rng.below(8)))
     plan = Plan.new(request.bank(), request.blueprint)
     var same_rng = random.new(seed)
-    found = choose_units(plan, request.count, budget, edit same_rng) catch expected {
+    may_copy = allows_copies(request.bank(), request.blueprint, request.count)
+    found = find_forms(plan, request.count, may_copy, budget, edit same_rng) catch expected {
       expect draw(request.bank(), request.blueprint, request.count, seed, budget) fails Blocked {
         outcome,
         blames,
