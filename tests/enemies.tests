@@ -1,8 +1,8 @@
 // Requests with many forms, although items that are taken at random would nearly always meet an
 // enemy.
 
-import variedforms { Bank, Blueprint, draw }
-import ./helpers { asking, items_on }
+import variedforms { Bank, Blueprint, Form, Total, draw }
+import ./helpers { asking, blockage, count_different, items_on }
 
 // Two counts, with either one listed first.
 fn in_either_order(one: (Str, Size), other: (Str, Size)) -> Blueprint {
@@ -15,10 +15,11 @@ fn paired_bank() -> Bank {
   Bank.new(items_on("b", 25) + items_on("c", 25), never_together: pairs)
 }
 
-test "nine pairs of enemies don't keep a large class from getting its forms" {
+test "nine pairs of enemies don't keep a large class from getting its forms, or make any repeat" {
   set_time_limit(120s)
-  blueprint = in_either_order(("b", 20), ("c", 20))
-  expect draw(paired_bank(), blueprint, 1000, seed: each(0..10)).size == 1000
+  count: Size = each(20, 100, 1000)
+  forms = draw(paired_bank(), in_either_order(("b", 20), ("c", 20)), count, seed: each(0..10))
+  expect forms.size == count and count_different(forms) == count
 }
 
 test "the only form that there is can be had a hundred times" {
@@ -27,4 +28,68 @@ test "the only form that there is can be had a hundred times" {
   forms = draw(bank, in_either_order(("a", 19), ("k", 10)), 100, seed: each(0..10))
   expect forms.map(form => form.items.sorted())
     == List.filled(100, List<Size>.filled_by(29, at => at + 1))
+}
+
+// The first ten of 200 items are core, and those from there to `end` are each an enemy of one of
+// them.
+fn core_bank(end: Size) -> Bank {
+  var items = items_on("a", 200)
+  for edit item in items[..10] { item.measures["core"] = 1 }
+  pairs: List<List<Text>> = List.filled_by(end - 10, at => ["a{at + 10}", "a{at % 10}"])
+  Bank.new(items, never_together: pairs)
+}
+
+test "a total is met although the items that it needs have enemies" {
+  set_time_limit(120s)
+  (end, count): (Size, Size) = each((110, 1), (110, 30), (60, 10))
+  blueprint = Blueprint { ..asking([("a", 50)]), totals: [Total { measure: "core", least: 10 }] }
+  forms = draw(core_bank(end), blueprint, count, seed: each(0..10))
+  expect count_different(forms) == count
+  for form in forms {
+    expect form.items.count(item => item < 10) == 10 and form.items.count(item => item >= end) == 40
+  }
+}
+
+// Topics a and b have 80 items each, in studies of this size. A study can be in only one topic.
+fn study_bank(size: Size) -> Bank {
+  var pairs = List<List<Text>>()
+  for a in 0..80 {
+    for at in 0..size { pairs.push(["a{a}", "b{a / size * size + at}"]) }
+  }
+
+  Bank.new(items_on("a", 80) + items_on("b", 80), never_together: pairs)
+}
+
+fn of_each(count: Size) -> Blueprint { asking([("a", count), ("b", count)]) }
+
+// The studies that the form has in topic a, and then those in b.
+fn studies_of(form: Form, size: Size) -> List<Set<Int>> {
+  [0, 1].map(topic => {
+    Set.of(form.items.filter(item => item / 80 == topic).map(item => item % 80 / size))
+  })
+}
+
+test "each of two studies is kept to one topic, even if all of its items are needed" {
+  set_time_limit(120s)
+  forms = draw(study_bank(40), of_each(each(15, 20, 40)), 1, seed: each(0..10))
+  studies = studies_of(forms[0], 40).map(numbers => numbers.keys())
+  expect studies == [[0], [1]] or studies == [[1], [0]]
+}
+
+test "such forms differ" {
+  set_time_limit(120s)
+  expect count_different(draw(study_bank(40), of_each(20), 30, seed: each(0..10))) == 30
+}
+
+test "one item more than a study has fails, and names a pair" {
+  set_time_limit(120s)
+  expect blockage(study_bank(40), of_each(41), 1) is some(blocked)
+    and blocked.rule is :never_together(_)
+}
+
+test "four studies are split evenly between two topics" {
+  set_time_limit(120s)
+  forms = draw(study_bank(20), of_each(30), 1, seed: each(0..10))
+  studies = studies_of(forms[0], 20)
+  expect studies[0].size == 2 and studies[1].size == 2 and not studies[0].has_any(studies[1])
 }
