@@ -48,11 +48,14 @@ None.
   total with neither end or with its least above its most, a total or an order of a measure that no
   item in the bank has, even in a section that asks for nothing, and two totals of one measure in the
   same list.
-- The least used items are taken first, unless that would make a repeat, miss a total or leave a gap
-  that no bundle fills, or attempts that had them have failed.
+- The least used items are taken first, unless that would make a repeat, miss a total, bar too many
+  enemies or leave a gap that no bundle fills, or attempts that had them have failed.
 - A form that misses a total has items swapped for others, aiming at the least reuse that meets it.
   Under a limit on reuse, so does one that has more than its share of the items that later forms need
   for their totals. A swap isn't a backtrack.
+- A form that's still unfilled after 64 dead ends is now and then filled regardless of never_together,
+  and has items swapped until no enemies meet and its totals are met. That starts after 8 dead ends if
+  the form before it was found this way. So a smaller `max_backtracks` may not get past many enemies.
 - Backtracks go first on finding the forms at all, and only those left over go on replacing repeats,
   so a `max_backtracks` of 0 replaces none. A repeat that's met on the way is a dead end. Repeats
   that remain are moved towards the end of the list.

@@ -1,11 +1,12 @@
-// Brings a full form within its totals, by swapping some of its units for others.
+// Brings a full form within its totals, and rids it of any enemies that the draft has allowed, by
+// swapping some of its units for others.
 //
-// Each unit has a price, which is how much it has been used, and each budget that's overspent has a
-// penalty. A swap is made if it lowers their sum. The penalties start low and rise until the totals
-// are met, so the swaps that do most for the least reuse come first.
+// Each unit has a price, which is how much it has been used, and each clash or overspent budget has
+// a penalty. A swap is made if it lowers their sum. The penalties start low and rise until none is
+// left, so the swaps that do most for the least reuse come first.
 //
 // This only proposes a form. The draft refuses a swap that would break another rule, and then
-// checks the totals exactly, so a failure here costs no more than a dead end.
+// checks these exactly, so a failure here costs no more than a dead end.
 
 import random { Rng }
 import ./drafts { Draft }
@@ -40,7 +41,7 @@ type Balance {
   has_changed: Bool = false,
 }
 
-// The draft's open form has to be full and rough, and it stays so.
+// The draft's open form has to be full, and either rough or allowing enemies. It stays so.
 pub fn balance(edit draft: Draft, plan: Plan, prices: [Int], edit rng: Rng) {
   penalties = Penalties.new(draft, plan)
   if penalties.sum == 0.0 { return }
@@ -67,7 +68,7 @@ pub fn balance(edit draft: Draft, plan: Plan, prices: [Int], edit rng: Rng) {
   draft.refill(plan)
   state.sweep_until_met(edit draft, plan, candidates, edit rng)
 
-  // Now that the totals are met, this brings in any cheaper units that keep them so.
+  // Now that there's no penalty, this brings in any cheaper units that keep it so.
   if state.penalties.sum == 0.0 {
     for unit in candidates { state.offer(edit draft, plan, unit, edit rng) }
   }
@@ -104,6 +105,11 @@ fn Balance.offer(edit self, edit draft: Draft, plan: Plan, unit: Size, edit rng:
   count = @on_form[topic].size
   var at = rng.below(count)
 
+  // On a long form, chance would seldom come upon the last few partners that have an enemy.
+  if @penalties.clash_count() > 0 {
+    at = next_with_enemy(draft, plan, @on_form[topic], at) else at
+  }
+
   // A swap between different shapes takes longer to find, so only the first partner prompts one.
   if @penalties.sum > 0.0
       and plan.units[@on_form[topic][at]].amounts != amounts
@@ -114,14 +120,24 @@ fn Balance.offer(edit self, edit draft: Draft, plan: Plan, unit: Size, edit rng:
   }
 
   for _ in 0..min(count, partners_to_try) {
-    at = if at + 1 < count { at + 1 } else { 0 }
     partner = @on_form[topic][at]
+    at = if at + 1 < count { at + 1 } else { 0 }
     if @is_better(draft, plan, [partner], [unit])
         and plan.units[partner].amounts == amounts
         and @exchange(edit draft, plan, [partner], [unit]) {
       return
     }
   }
+}
+
+// Looks from `start` to the end of the units, and then from their beginning.
+fn next_with_enemy(draft: Draft, plan: Plan, units: [Size], start: Int) -> Int? {
+  for step in 0..units.size {
+    at = (start + step) % units.size
+    if draft.has_enemy(plan, units[at]) { return at }
+  }
+
+  none
 }
 
 // Makes a swap at random, to get away from a form that no single swap improves.
@@ -133,7 +149,13 @@ fn Balance.kick(edit self, edit draft: Draft, plan: Plan, candidates: [Size], ed
   }
 }
 
-fn Balance.is_better(self, draft: Draft, plan: Plan, leaving: [Size], joining: [Size]) -> Bool {
+fn Balance.is_better(
+  edit self,
+  draft: Draft,
+  plan: Plan,
+  leaving: [Size],
+  joining: [Size],
+) -> Bool {
   @penalties.allow(draft, plan, leaving, joining, net(leaving, joining, unit => @prices[unit]))
 }
 

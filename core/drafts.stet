@@ -24,8 +24,8 @@ pub type Draft {
   pub readonly needs: List<Size>,
   // For each unit, whether it's in `decisions`.
   pub readonly is_decided: List<Bool>,
-  // For each never_together rule, whether the form has one of its items.
-  is_group_used: List<Bool>,
+  // For each never_together rule, how many of its items the form has.
+  group_counts: List<Size>,
   // For each finished form, how many items the two have in common. That's only counted under a
   // limit on overlap, since it makes each form take longer than the last.
   shared: List<Size>,
@@ -36,6 +36,9 @@ pub type Draft {
   // A form with totals starts out rough, which means that they bar nothing from it. Once it's full,
   // it can be balanced, and then has to be settled.
   pub readonly is_rough: Bool,
+  // Whether never_together bars nothing from the form for now. Once it's full, it can be balanced,
+  // and then its enemies have to be parted.
+  pub readonly allows_enemies: Bool = false,
 }
 
 pub fn Draft.new(plan: Plan, form_count: Size, take earlier_uses: List<Size>? = none) -> Draft {
@@ -48,7 +51,7 @@ pub fn Draft.new(plan: Plan, form_count: Size, take earlier_uses: List<Size>? = 
     decisions: [],
     needs: plan.topics.map(topic => topic.count),
     is_decided: List.filled(plan.units.size, false),
-    is_group_used: List.filled(plan.rules.size, false),
+    group_counts: List.filled(plan.rules.size, 0),
     shared: [],
     spare: [],
     funds: plan.budgets.map(budget => budget.limit),
@@ -83,7 +86,10 @@ pub fn Draft.uses(self, unit: Size) -> Size { @use_counts[unit] }
 pub fn Draft.obstacle(self, plan: Plan, number: Size) -> Size? {
   unit = plan.units[number]
   if unit.amounts.any(amount => amount.count > @needs[amount.topic]) { return unit.fit_rule }
-  if unit.groups.first_where(group => @is_group_used[group]) is some(group) { return group }
+  if not @allows_enemies {
+    if unit.groups.first_where(group => @group_counts[group] > 0) is some(group) { return group }
+  }
+
   if unit.limit is some(limit) and @is_scarce(plan, number) {
     starves_later_forms = unit.amounts.any(amount => amount.count > @spare[amount.topic])
     if @uses(number) >= limit.max_uses or starves_later_forms { return limit.rule }
@@ -167,6 +173,20 @@ pub fn Draft.exchange(edit self, plan: Plan, leaving: [Size], joining: [Size]) -
   true
 }
 
+// Whether a unit that's on the open form has an enemy there.
+pub fn Draft.has_enemy(self, plan: Plan, unit: Size) -> Bool {
+  plan.units[unit].groups.any(group => @group_counts[group] > 1)
+}
+
+// The open form has to be empty.
+pub fn Draft.allow_enemies(edit self) { @allows_enemies = true }
+
+// Holds the form to never_together again. It loses each unit that's an enemy of one before it.
+pub fn Draft.part_enemies(edit self, plan: Plan) {
+  @allows_enemies = false
+  @refill(plan)
+}
+
 // Holds a rough form to its totals from now on. It loses any units that they bar.
 pub fn Draft.settle(edit self, plan: Plan) {
   @is_rough = false
@@ -225,6 +245,7 @@ pub fn Draft.discard_forms(edit self, plan: Plan, count: Size) {
   for _ in 0..min(count, @finished.size) { _ = @reopen_form(plan) }
   @clear_form(plan)
   @is_rough = plan.has_totals()
+  @allows_enemies = false
 }
 
 // Drops the open form, and opens the last finished one again. Returns false if there's none.
@@ -233,6 +254,7 @@ fn Draft.reopen_form(edit self, plan: Plan) -> Bool {
   decisions = @finished.pop() else return false
   _ = @shared.pop()
   @is_rough = false
+  @allows_enemies = false
   for decision in decisions {
     if decision.is_taken {
       _ = @holders[decision.unit].pop()
@@ -267,7 +289,7 @@ fn Draft.undo(edit self, plan: Plan) -> Decision? {
 fn Draft.count_unit(edit self, plan: Plan, number: Size, change: Int) {
   unit = plan.units[number]
   for amount in unit.amounts { @needs[amount.topic] -= change * amount.count }
-  for group in unit.groups { @is_group_used[group] = change > 0 }
+  for group in unit.groups { @group_counts[group] += change }
   if plan.has_totals() {
     for cost in plan.costs[number] { @funds[cost.budget] -= change * cost.amount }
   }

@@ -1,5 +1,7 @@
-// How far a full form is from meeting its totals, as one number for balancing to bring down to 0.
+// How far a full form is from meeting its totals and from keeping enemies apart, as one number for
+// balancing to bring down to 0.
 
+import ./clashes { Clashes }
 import ./drafts { Draft }
 import ./plans { Plan }
 import ./rations { Ration, ration_for }
@@ -16,12 +18,16 @@ pub type Penalties {
   // Each of these lists has an entry for each budget.
   budgets: List<Gauge>,
   rations: List<(Ration, Gauge)?>,
+  // This is none if the draft keeps enemies apart itself.
+  clashes: Clashes?,
+  clash_weight: F64 = 1.0,
   pub readonly sum: F64 = 0.0,
 }
 
-// To be over by a typical step starts with a penalty of 1.
+// A clash, or to be over by a typical step, starts with a penalty of 1.
 pub fn Penalties.new(draft: Draft, plan: Plan) -> Penalties {
-  var penalties = Penalties { budgets: [], rations: [] }
+  clashes: Clashes? = if draft.allows_enemies { Clashes.new(plan) } else { none }
+  var penalties = Penalties { budgets: [], rations: [], clashes }
   for budget in plan.budgets {
     weight = 1.0 / F64(budget.step).powi(2)
     ration = ration_for(draft, plan, budget)
@@ -36,7 +42,7 @@ pub fn Penalties.new(draft: Draft, plan: Plan) -> Penalties {
 // Whether a swap would lower the sum by more than its price. Once the sum is 0, it has to stay so.
 // The units have to be of one section, which means that they list the same budgets.
 pub fn Penalties.allow(
-  self,
+  edit self,
   draft: Draft,
   plan: Plan,
   leaving: [Size],
@@ -66,7 +72,12 @@ pub fn Penalties.allow(
     if after > most { return false }
   }
 
-  after - before + price < 0.0
+  if edit @clashes is some(clashes) {
+    before += @clash_weight * F64(clashes.count)
+    after += @clash_weight * F64(clashes.count_after(plan, leaving, joining))
+  }
+
+  after <= most and after - before + price < 0.0
 }
 
 // How much more the units that join are worth than those that leave.
@@ -77,6 +88,7 @@ pub fn net(leaving: [Size], joining: [Size], value_of: fn(Size) -> F64) -> F64 {
 pub fn Penalties.record(edit self, draft: Draft, plan: Plan, leaving: [Size], joining: [Size]) {
   for unit in leaving { @count_unit(draft, plan, unit, -1.0) }
   for unit in joining { @count_unit(draft, plan, unit, 1.0) }
+  if edit @clashes is some(clashes) { clashes.swap(plan, leaving, joining) }
   @add_up()
 }
 
@@ -89,7 +101,7 @@ fn Penalties.count_unit(edit self, draft: Draft, plan: Plan, unit: Size, change:
   }
 }
 
-// Makes whatever is overspent matter this many times as much.
+// Makes any clashes, and whatever is overspent, matter this many times as much.
 pub fn Penalties.raise(edit self, factor: F64) {
   for edit gauge in @budgets {
     if gauge.excess > 0.0 { gauge.weight *= factor }
@@ -99,6 +111,7 @@ pub fn Penalties.raise(edit self, factor: F64) {
     if edit rationed is some((_, gauge)) and gauge.excess > 0.0 { gauge.weight *= factor }
   }
 
+  if @clash_count() > 0 { @clash_weight *= factor }
   @add_up()
 }
 
@@ -107,8 +120,10 @@ pub fn Penalties.drop_rations(edit self) {
   @add_up()
 }
 
+pub fn Penalties.clash_count(self) -> Size { @clashes?.count else 0 }
+
 fn Penalties.add_up(edit self) {
-  @sum = @budgets.sum(gauge => gauge.penalty(0.0))
+  @sum = @budgets.sum(gauge => gauge.penalty(0.0)) + @clash_weight * F64(@clash_count())
   for rationed in @rations {
     if rationed is some((_, gauge)) { @sum += gauge.penalty(0.0) }
   }

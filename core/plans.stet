@@ -12,8 +12,8 @@ pub data Plan {
   rules: List<Rule>,
   max_shared: Size?,
   budgets: List<Budget> = [],
-  // For each unit, what it takes from each budget that covers its section. It's empty if there are
-  // no totals, and isn't part of Unit, since a larger Unit would slow those requests down.
+  // For each unit, what it takes from each budget that covers its section. It isn't part of
+  // Unit, since a larger Unit would slow down requests that have no totals.
   costs: List<List<Cost>> = [],
 }
 
@@ -175,6 +175,8 @@ fn Plan.limit_on(
 }
 
 pub fn Plan.has_totals(self) -> Bool { not @budgets.is_empty() }
+
+pub fn Plan.has_enemies(self) -> Bool { @units.any(unit => not unit.groups.is_empty()) }
 
 // How many items of an asked topic the bank has.
 pub fn Plan.supply_of(self, topic: Size) -> Int {

@@ -3,6 +3,7 @@
 // Backtracking alone spends its time on the latest choices, when the mistake is often an early one.
 // So a search that's stuck discards its last few forms and draws them afresh (retries.stet).
 // Nor would it often hit a total, so a form is first filled without them, and then balanced.
+// Enemies can be so many that chance never avoids them, so some attempts do the same with those.
 
 import random { Rng }
 import ./balance { balance }
@@ -20,6 +21,11 @@ import ./shortages { find_shortage, least_share_rate }
 // unevenly.
 type Strategy = least_used | even_overlap
 
+// An attempt that allows enemies costs several plain ones. So it waits for this many dead ends, or
+// for the shorter number if the last form needed one too. The wait grows each time that it fails.
+const long_wait = 64
+const short_wait = 8
+
 pub type Search {
   pub draft: Draft,
   strategy: Strategy = :least_used,
@@ -31,6 +37,10 @@ pub type Search {
   blames: List<Int>,
   // For each topic, how often it couldn't be filled.
   dead_ends: List<Int>,
+  // The dead ends since a form was last filled, and how many of them it takes for the next attempt
+  // to allow enemies.
+  stuck_for: Int = 0,
+  enemies_after: Int = long_wait,
   pub setbacks: Setbacks,
   // The order in which a form's topics are filled.
   topic_order: List<Size>,
@@ -159,16 +169,31 @@ pub fn Search.fill_form(edit self, plan: Plan, edit rng: Rng) -> Bool {
   claim if result { @blames == old @blames } else { has_blamed_barred(old @blames, self, plan) }
 
   if not @fill_topics(plan, edit rng) { return false }
-  if not @draft.is_rough { return true }
+  had_enemies = @draft.allows_enemies
+  if had_enemies {
+    @balance_form(plan, edit rng)
+    @draft.part_enemies(plan)
+    if not @fill_topics(plan, edit rng) { return false }
+  }
 
+  if @draft.is_rough {
+    @balance_form(plan, edit rng)
+    @draft.settle(plan)
+    if not @fill_topics(plan, edit rng) { return false }
+  }
+
+  @stuck_for = 0
+  @enemies_after = if had_enemies { short_wait } else { long_wait }
+  true
+}
+
+fn Search.balance_form(edit self, plan: Plan, edit rng: Rng) {
   // Bringing in the least used units would undo an even overlap.
   prices = List.filled_by(plan.units.size, unit => {
     if @strategy == :least_used { @price(unit, edit rng) } else { 0 }
   })
 
   balance(edit @draft, plan, prices, edit rng)
-  @draft.settle(plan)
-  @fill_topics(plan, edit rng)
 }
 
 fn Search.fill_topics(edit self, plan: Plan, edit rng: Rng) -> Bool {
@@ -192,14 +217,22 @@ pub fn Search.retry(edit self, plan: Plan, forms_to_discard: Size) {
   // If the fault lay in the discarded forms, these setbacks would only make the reuse uneven.
   if forms_to_discard > 0 { @setbacks.forget_from(@draft.finished_count()) }
   @topic_order.sort_by_int(topic => -@dead_ends[topic])
-  @turn = none
+  @begin_attempt(plan)
 }
 
 // Empties the open form, to draw it afresh with this much jitter. It isn't counted as a setback.
 pub fn Search.reshuffle(edit self, plan: Plan, jitter: Size) {
   @draft.discard_forms(plan, 0)
   @jitter = jitter
+  @begin_attempt(plan)
+}
+
+fn Search.begin_attempt(edit self, plan: Plan) {
   @turn = none
+  if @stuck_for >= @enemies_after and plan.has_enemies() {
+    @enemies_after = @stuck_for + short_wait + @stuck_for / 8
+    @draft.allow_enemies()
+  }
 }
 
 // Starts from nothing with the other strategy, and gives that one longer.
@@ -277,6 +310,7 @@ fn Search.next_unit(edit self, plan: Plan, topic: Size) -> Size? {
 
   if supply < need {
     @dead_ends[topic] += 1
+    @stuck_for += 1
     add_blame(edit @blames, obstacles)
     return none
   }

@@ -9,7 +9,7 @@ import /tests/model { is_possible }
 import /tests/requests { Request, random_request, sum_of, with_random_totals }
 
 // A dead end in the user's terms, which are ids.
-data Scene { finished: List<List<Text>>, open: List<Text> }
+data Scene { finished: List<List<Text>>, open: List<Text>, allows_enemies: Bool }
 
 fn Scene.uses(self, id: Text) -> Int { (@finished + [@open]).count(form => form.has(id)) }
 
@@ -52,7 +52,7 @@ fn Request.barred_by(self, scene: Scene, bundle: [Text]) -> Rule? {
     }
   }
 
-  for id in bundle {
+  for id in bundle.filter(_ => not scene.allows_enemies) {
     for group in @groups {
       if group.has(id) and group.any(enemy => scene.open.has(enemy)) {
         return :never_together(group)
@@ -111,7 +111,8 @@ fn Request.ids_in(self, plan: Plan, units: [Size]) -> List<Text> {
 
 fn Search.scene(self, request: Request, plan: Plan) -> Scene {
   finished = @draft.forms().map(units => request.ids_in(plan, units))
-  Scene { finished, open: request.ids_in(plan, @draft.open_form()) }
+  open = request.ids_in(plan, @draft.open_form())
+  Scene { finished, open, allows_enemies: @draft.allows_enemies }
 }
 
 fn Search.expected_blame(self, request: Request, plan: Plan) -> List<Rule> {
@@ -139,6 +140,12 @@ fn Search.expected_blame(self, request: Request, plan: Plan) -> List<Rule> {
   rules
 }
 
+// A real search would wait much longer before it allowed enemies.
+fn Search.retry_either_way(edit self, plan: Plan, forms_to_discard: Size, edit rng: Rng) {
+  @retry(plan, forms_to_discard)
+  if rng.chance(0.5) { @draft.allow_enemies() }
+}
+
 // Returns the blame for each rule. It starts again far more often than a real search would.
 fn check_dead_ends(request: Request, edit rng: Rng) -> Map<Rule, Int> {
   plan = Plan.new(request.bank(), request.blueprint)
@@ -154,7 +161,7 @@ fn check_dead_ends(request: Request, edit rng: Rng) -> Map<Rule, Int> {
     expect Map.of(blames, blame => (blame.rule, blame.times)) == expected
 
     if not search.draft.backtrack(plan) { break }
-    if rng.chance(0.2) { search.retry(plan, rng.below(3)) }
+    if rng.chance(0.2) { search.retry_either_way(plan, rng.below(3), edit rng) }
     if rng.chance(0.1) { search.change_strategy(plan) }
   }
 
@@ -209,7 +216,7 @@ test "starting again, from however far back, never loses an answer" {
         break
       }
 
-      if is_found or rng.chance(0.2) { search.retry(plan, rng.below(4)) }
+      if is_found or rng.chance(0.2) { search.retry_either_way(plan, rng.below(4), edit rng) }
       if rng.chance(0.1) { search.change_strategy(plan) }
     }
   }

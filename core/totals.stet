@@ -34,6 +34,7 @@ pub data Cost { budget: Size, amount: Int }
 // The plan has to have its units already. `topic_of` gives each item's topic.
 pub fn add_totals(edit plan: Plan, bank: Bank, blueprint: Blueprint, topic_of: [Size])
     fails BlueprintError {
+  plan.costs.grow_to(plan.units.size, [])
   topics = List<Size>.filled_by(plan.topics.size, topic => topic)
   asked = topics.filter(topic => not plan.topics[topic].pool.is_empty())
   check_totals(bank, blueprint.totals)
@@ -121,7 +122,6 @@ fn typical_step(lists: [PriceList]) -> Int {
 
 fn add_budget(edit plan: Plan, take budget: Budget) {
   number = plan.budgets.size
-  plan.costs.grow_to(plan.units.size, [])
   for list in budget.price_lists {
     for offer in list.offers {
       edit costs = plan.costs[offer.unit]

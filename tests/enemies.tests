@@ -9,17 +9,25 @@ fn in_either_order(one: (Str, Size), other: (Str, Size)) -> Blueprint {
   asking(if each(false, true) { [one, other] } else { [other, one] })
 }
 
-// With 20 of each topic, this has 4,662 forms.
-fn paired_bank() -> Bank {
-  pairs: List<List<Text>> = List.filled_by(9, at => ["b{at}", "c{at}"])
-  Bank.new(items_on("b", 25) + items_on("c", 25), never_together: pairs)
+// Topics b and c have `size` items each, and their first few are enemies in pairs.
+fn paired_bank(size: Size, pair_count: Size) -> Bank {
+  pairs: List<List<Text>> = List.filled_by(pair_count, at => ["b{at}", "c{at}"])
+  Bank.new(items_on("b", size) + items_on("c", size), never_together: pairs)
 }
 
+// There are 4,662 forms.
 test "nine pairs of enemies don't keep a large class from getting its forms, or make any repeat" {
   set_time_limit(120s)
   count: Size = each(20, 100, 1000)
-  forms = draw(paired_bank(), in_either_order(("b", 20), ("c", 20)), count, seed: each(0..10))
+  blueprint = in_either_order(("b", 20), ("c", 20))
+  forms = draw(paired_bank(25, 9), blueprint, count, seed: each(0..10))
   expect forms.size == count and count_different(forms) == count
+}
+
+test "a few enemies are weeded out of a long form that has nearly the whole bank" {
+  set_time_limit(120s)
+  blueprint = asking([("b", 590), ("c", 590)])
+  expect draw(paired_bank(600, 20), blueprint, 1, seed: each(0..3), max_backtracks: 200).size == 1
 }
 
 test "the only form that there is can be had a hundred times" {
