@@ -74,7 +74,28 @@ fn Request.uses_by_value(self, topic: Str, measure: Str) -> List<Int> {
   values.sorted()
 }
 
+// Whether every form's sum leaves one remainder by this step, and nothing within the total does.
+fn Request.steps_over(self, total: Total, quotas: [Quota], step: Int) -> Bool {
+  var sum = 0
+  for quota in quotas.filter(quota => quota.count > 0) {
+    values = @uses_by_value(quota.topic, total.measure)
+    if values.any(value => value.floor_mod(step) != values[0].floor_mod(step)) { return false }
+    sum += quota.count * values[0]
+  }
+
+  for value in (total.least else return false)..=(total.most else return false) {
+    if value.floor_mod(step) == sum.floor_mod(step) { return false }
+  }
+
+  true
+}
+
 fn Request.can_reach(self, total: Total, quotas: [Quota]) -> Bool {
+  // No two values of a random measure are further apart.
+  for step in 2..=6 {
+    if @steps_over(total, quotas, step) { return false }
+  }
+
   var lowest = 0, highest = 0
   for quota in quotas {
     values = @uses_by_value(quota.topic, total.measure)
