@@ -81,7 +81,9 @@ None.
   Nothing else is.
 - A total is out of reach if all of the forms together would fall short of it with each topic's places
   given to its highest items, each as often as it can be used, or would exceed it with the lowest.
-  Each such total is blamed once, and nothing else is.
+  It's also out of reach if the items that could be drawn differ within each topic only by multiples
+  of some step, and those steps skip from below its least to above its most. Each such total is blamed
+  once, and nothing else is.
 - There's one `max_backtracks` for the whole draw, and not one for each form. Each dead end that the
   search goes on from uses one, even if it starts again from several forms back. A very tight request
   may be given up on although forms exist.

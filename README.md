@@ -123,7 +123,8 @@ no item has, fails with a `BankError` or a `BlueprintError`. A search that finds
   left out with their bundles, and their limits are listed after the counts.
 - Each total is a rule of its own, `:total(measure)` or `:section_total(section, measure)`. If there's
   no other shortage, and even the best items couldn't reach a total, each used as often as it may be,
-  the request is `:impossible` whatever `max_backtracks` is. Just those totals are then named.
+  the request is `:impossible` whatever `max_backtracks` is. So it is if the items' values go up in steps
+  that skip the total, as with an odd total of even items. Just those totals are then named.
 - `blocked.outcome` is `:impossible` if no such forms exist. It's `:gave_up` if the search took back
   `max_backtracks` choices (100,000 unless you pass another number) without settling that. A request
   that's very near the limit of what's possible can end this way, and a looser rule, another seed or
@@ -134,7 +135,7 @@ From a bank of 10,000 items with every kind of rule, 1,000 forms of 100 question
 10,000 forms take about 8 s. With `max_shared`, the time grows with the square of the number of forms.
 Ordering every section adds about 0.03 s to 1,000 forms.
 With three totals, those 1,000 forms take 1 s, or about 4 s if the totals are far from the average.
-A total that can't be met for a reason that counting misses, such as an odd total of even items, is
+A total that can't be met for a reason that counting misses is
 slow to give up on: 15 to 45 s for forms of 100 at the default bound, and less with a lower one.
 
 ## What's proved
@@ -157,10 +158,11 @@ Nothing proves that `draw` ends or that it never panics.
   Nothing else counts, and no count is lost. `Blocked` ranks every rule that was counted, and names
   one with the highest count. Finding those items, and the rule that barred each, is only tested.
 
-**That `:impossible` means no such forms exist isn't proved.** Only two sums behind it are, and
+**That `:impossible` means no such forms exist isn't proved.** Only three sums behind it are, and
 gathering their numbers from your bank and acting on their answers are only tested:
 - If it finds that a topic's items and bundles can't add up to its count, no choice of them does.
 - In judging whether a total is within reach, it never underrates the best that a topic's items can do.
+- If it finds that the steps of some values skip a total, no choice of those values meets it.
 
 **Checked on every call,** by a check that's proved to let no breach through. If the search or the
 shuffle ever broke one of these rules, `draw` would panic and return no forms.

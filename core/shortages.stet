@@ -23,8 +23,13 @@ pub fn find_shortage(plan: Plan, form_count: Size) -> List<Size> {
   if rules.is_empty() and must_overlap_too_much(plan, form_count) { rules.push(max_shared_rule) }
   if not rules.is_empty() { return rules }
 
-  // A total is listed at most once, since no sum is both too low and too high.
-  plan.budgets.filter(budget => is_out_of_reach(plan, budget, form_count)).map(each => each.rule)
+  for budget in plan.budgets {
+    if budget.is_between_steps or is_out_of_reach(plan, budget, form_count) {
+      rules.push_unique(budget.rule)
+    }
+  }
+
+  rules
 }
 
 fn is_out_of_reach(plan: Plan, budget: Budget, form_count: Size) -> Bool {

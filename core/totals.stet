@@ -9,11 +9,14 @@ import ./banks { Bank }
 import ./blame { Rule }
 import ./blueprints { Blueprint, BlueprintError, Total }
 import ./plans { Plan }
+import ./steps { Steps, steps_of }
 
 pub data Budget {
   // Both ends of a total have the same rule.
   rule: Size,
   limit: i128,
+  // Whether the total lies between two of the sums that forms can have, as 31 does for even items.
+  is_between_steps: Bool,
   // There's one for each topic that it covers.
   price_lists: List<PriceList>,
   // How much costs typically differ, which lets a miss in seconds be weighed against one in points.
@@ -74,10 +77,14 @@ fn add_total(
   topics: [Size],
 ) {
   rule = plan.add_rule(name)
+  is_between_steps = total.least is some(least)
+    and total.most is some(most)
+    and possible_sums(plan, bank, topic_of, total.measure, topics).skip(least, most)
 
   // To be at least some value is to be at most its opposite, once every sign is changed.
   for (sign, end) in [(-1, total.least), (1, total.most)] {
-    var budget = Budget { rule, limit: i128(end else continue) * sign, price_lists: [] }
+    limit = i128(end else continue) * sign
+    var budget = Budget { rule, limit, is_between_steps, price_lists: [] }
     for topic in topics {
       var offers = List<Offer>()
       for unit in plan.topics[topic].pool {
@@ -97,6 +104,19 @@ fn add_total(
     budget.step = typical_step(budget.price_lists)
     add_budget(edit plan, budget)
   }
+}
+
+// Only the items that could be on a form count, so that a retired one doesn't hide the steps.
+fn possible_sums(plan: Plan, bank: Bank, topic_of: [Size], measure: Str, topics: [Size]) -> Steps {
+  var sums = Steps { start: 0, step: 0 }
+  for topic in topics {
+    usable = plan.topics[topic].pool.filter(unit => plan.units[unit].uses_left(0, 1) > 0)
+    items = usable.flat_map(unit => plan.units[unit].items).filter(item => topic_of[item] == topic)
+    values = items.map(item => bank.items[item].measures.get(measure) else 0)
+    sums = sums.plus(steps_of(values, plan.topics[topic].count))
+  }
+
+  sums
 }
 
 fn into_lots(offers: [Offer]) -> List<Lot> {

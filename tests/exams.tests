@@ -185,6 +185,9 @@ test "the first forms leave the later ones enough of the items that they need" {
 test "the total that can't be met is named, ahead of exact ones that can" {
   var items = exam_items()
   for at, edit item in items { item.measures["marks"] = 2 + 2 * (at % 3) }
+
+  // An odd item that's too large to use leaves it to the search, since counting then shows nothing.
+  if each(false, true) { items[0].measures["marks"] = 1001 }
   var totals: List<Total> = [exactly("seconds", 7500), exactly("hard", 25)]
   totals.insert(each(0..3), exactly("marks", 401))
   expect blockage(Bank.new(items), exam(totals), 12, max_backtracks: 200)?.rule == :total("marks")
