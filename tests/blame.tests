@@ -1,8 +1,8 @@
 // Failures whose counts are worked out by hand. Where two rules compete, the one that should be
 // named is the one that would lose a tie.
 
-import variedforms { Bank, Blueprint, Rule }
-import ./helpers { asking, blockage, items_on }
+import variedforms { Bank, Blocked, Blueprint, Rule, draw }
+import ./helpers { asking, blockage, exactly, items_on, measured }
 
 fn expect_blames(bank: Bank, blueprint: Blueprint, count: Size, expected: [(Rule, Int)]) {
   blocked = blockage(bank, blueprint, count) else panic("it found forms")
@@ -70,4 +70,36 @@ test "a rule isn't blamed for barring items from a topic that was filled anyway"
     else panic("it found forms")
 
   expect blocked.blames.map(blame => blame.rule) == [:never_together(enemies)]
+}
+
+fn first_ids(count: Size) -> List<Text> { List.filled_by(count, at => "{at}") }
+
+// The 300 items are worth these points in turn, and the first so many are in one group.
+fn grouped_bank(points: [Int], group_size: Size) -> Bank {
+  items = List.filled_by(300, at => measured("{at}", "maps", "points", points[at % points.size]))
+  Bank.new(items, never_together: [first_ids(group_size)])
+}
+
+fn ten_worth(points: Int) -> Blueprint {
+  Blueprint { ..asking([("maps", 10)]), totals: [exactly("points", points)] }
+}
+
+test "an odd total of even items is named, and not a large group" {
+  bank = grouped_bank([2, 4], 200)
+  seed = each(0..10)
+  expect draw(bank, ten_worth(31), 1, seed) fails Blocked { rule: :total("points"), .. }
+  expect draw(bank, ten_worth(30), 1, seed).size == 1
+}
+
+test "so is a total that only the search finds out of reach" {
+  set_time_limit(120s)
+  bank = grouped_bank([0, 10, 11], 200)
+  expect draw(bank, ten_worth(15), 1, seed: 0) fails Blocked { rule: :total("points"), .. }
+  for seed in 0..10 { expect draw(bank, ten_worth(21), 1, seed).size == 1 }
+}
+
+test "a group that leaves too few items is named, and not a total" {
+  set_time_limit(120s)
+  expect draw(grouped_bank([2, 4], 295), ten_worth(30), 1, seed: each(0..10)) fails Blocked(blocked)
+    and blocked.rule == :never_together(first_ids(295))
 }
