@@ -124,9 +124,11 @@ fn Search.expected_blame(self, request: Request, plan: Plan) -> List<Rule> {
     bundle = request.ids_in(plan, [unit])
     if @draft.is_decided[unit] or bundle.all(id => request.item(id).topic != topic) { continue }
     totals = request.barring_totals(scene.open + bundle)
-    if request.barred_by(scene, bundle) is some(rule) {
+    is_barred_by_total = not @draft.is_rough and not totals.is_empty()
+    if request.barred_by(scene, bundle) is some(rule)
+        and not (rule is :never_together(_) and is_barred_by_total) {
       rules.push(rule)
-    } else if not @draft.is_rough and not totals.is_empty() {
+    } else if is_barred_by_total {
       // Which of several is blamed depends on how balancing has fared.
       rule = plan.rules[@draft.obstacle(plan, unit) else panic("a total bars it")]
       expect totals.has(rule)
@@ -184,7 +186,7 @@ test "each dead end blames the first rule that bars each of the topic's items an
   expect blamed.count(rule => rule is :max_shared) > 20
 }
 
-test "a total is blamed for what it bars, once no other rule does" {
+test "a total is blamed for what it bars, ahead of a group but of no other rule" {
   set_time_limit(120s)
   var rng = random.new(1), blamed = List<Rule>()
   for _ in 0..10_000 {

@@ -1,7 +1,8 @@
 // Failures whose counts are worked out by hand. Where two rules compete, the one that should be
 // named is the one that would lose a tie.
 
-import variedforms { Bank, Blocked, Blueprint, Rule, draw }
+import random
+import variedforms { Bank, Blocked, Blueprint, Rule, Total, draw }
 import ./helpers { asking, blockage, exactly, items_on, measured }
 
 fn expect_blames(bank: Bank, blueprint: Blueprint, count: Size, expected: [(Rule, Int)]) {
@@ -102,4 +103,28 @@ test "a group that leaves too few items is named, and not a total" {
   set_time_limit(120s)
   expect draw(grouped_bank([2, 4], 295), ten_worth(30), 1, seed: each(0..10)) fails Blocked(blocked)
     and blocked.rule == :never_together(first_ids(295))
+}
+
+// Items are worth nothing or a little over `low`, so no form is worth just under that. Each request
+// has either such a total, or a group that leaves too few items.
+test "of a total and a large group, the one that's named is the one whose removal gives a form" {
+  set_time_limit(120s)
+  var rng = random.new(each(0..30))
+  count = Size(rng.between(3, 12))
+  low = rng.between(5, 30)
+  is_group_at_fault = each(false, true)
+  outside = if is_group_at_fault { rng.below(count - 1) } else { rng.between(3 * count, 150) }
+  bank = grouped_bank([0, low, low + 1], 300 - outside)
+  points = if is_group_at_fault { 2 * low + 1 } else { low - 1 }
+  total = Total { measure: "points", least: points - rng.below(3), most: points }
+  no_total = asking([("maps", count)])
+  var blueprint = copy no_total
+  if rng.chance(0.5) { blueprint.totals = [total] } else { blueprint.sections[0].totals = [total] }
+
+  blocked = blockage(bank, blueprint, 1, max_backtracks: 200) else panic("it found a form")
+  if blocked.rule is :never_together(_) {
+    expect blockage(Bank.new(bank.items), blueprint, 1) is none
+  } else {
+    expect blocked.rule is :total(_) | :section_total(_, _) and blockage(bank, no_total, 1) is none
+  }
 }
