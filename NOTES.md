@@ -68,8 +68,9 @@ None.
   too few uses, each item or bundle that can't be on every form counts once, against the rule that
   allows it on the fewest.
 - A total bars an item if the form couldn't then meet it even with each topic's best item in every
-  place that's left. Totals are looked at last, and only once swapping has had its turn. Of several
-  that bar an item, the one that swapping has missed most often is blamed.
+  place that's left. That's looked at only once swapping has had its turn. An item that a
+  never_together group also bars counts against the total, but any other rule comes before a total. Of
+  several totals that bar an item, the one that swapping has missed most often is blamed.
 - A request that counting alone rules out is `:impossible` without a search. A count that can't be
   made up is then named ahead of a topic with too few uses, that ahead of too much overlap in all,
   and that ahead of a total that's out of reach. In counting uses, a bundle which doesn't fit the

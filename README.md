@@ -118,6 +118,10 @@ A mistake, such as an unknown id, a topic that's counted twice or a total or an 
 no item has, fails with a `BankError` or a `BlueprintError`. A search that finds no forms fails with
 `Blocked`, and never returns just some.
 - `blocked.rule` is the rule that blocked it most, and `blocked.blames` ranks all that did.
+- **An item that both a total and a `never_together` group bar counts against the total.** The limit
+  of that rule is that it counts items, and doesn't try loosening either. So if a total could be met
+  but for a group, either may be named. And a group that leaves too few items to fill a form is named
+  even if a total couldn't be met either, unless counting rules that total out.
 - If no choice of a topic's items and bundles adds up to its count, the request is `:impossible`
   whatever `max_backtracks` is, and that count is named. Retired items, whose own `max_uses` is 0, are
   left out with their bundles, and their limits are listed after the counts.
@@ -187,7 +191,8 @@ shuffle ever broke one of these rules, `draw` would panic and return no forms.
   no set of forms with fewer repeats. Larger ones get as many different forms as are known to exist.
 - That blame goes to the right rules. It's compared with a model at each dead end of small requests,
   and for a count that can't be made up or a total that's out of reach. Only examples test it for any
-  other shortage, or when several totals bar one item.
+  other shortage, or when several totals bar one item. Where just one of a total and a large group is
+  at fault, removing the one that's named gives a form.
 - That items with the same pin keep the bank's order.
 - That the same arguments give the same forms, and that ordering a section changes neither the items
   on each form nor a failure.

@@ -86,8 +86,12 @@ pub fn Draft.uses(self, unit: Size) -> Size { @use_counts[unit] }
 pub fn Draft.obstacle(self, plan: Plan, number: Size) -> Size? {
   unit = plan.units[number]
   if unit.amounts.any(amount => amount.count > @needs[amount.topic]) { return unit.fit_rule }
-  if not @allows_enemies {
-    if unit.groups.first_where(group => @group_counts[group] > 0) is some(group) { return group }
+
+  // A large group bars most units from any form, so it would otherwise get a hopeless total's
+  // blame.
+  if not @allows_enemies
+      and unit.groups.first_where(each => @group_counts[each] > 0) is some(group) {
+    return @barring_total(plan, number) else group
   }
 
   if unit.limit is some(limit) and @is_scarce(plan, number) {
@@ -101,12 +105,14 @@ pub fn Draft.obstacle(self, plan: Plan, number: Size) -> Size? {
     }
   }
 
-  if plan.has_totals() and not @is_rough { @barring_total(plan, number) } else { none }
+  @barring_total(plan, number)
 }
 
 // Returns a total that the unit would put out of reach. A form's last place is usually barred by
 // every exact total, so of several, this picks the one that balancing has missed most often.
 fn Draft.barring_total(self, plan: Plan, unit: Size) -> Size? {
+  if @is_rough or not plan.has_totals() { return none }
+
   var found: Size? = none
   for cost in plan.costs[unit] {
     if cost.amount <= @funds[cost.budget] { continue }
