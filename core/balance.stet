@@ -106,14 +106,17 @@ fn Balance.offer(edit self, edit draft: Draft, plan: Plan, unit: Size, edit rng:
   var at = rng.below(count)
 
   // On a long form, chance would seldom come upon the last few partners that have an enemy.
-  if @penalties.clash_count() > 0 {
-    at = next_with_enemy(draft, plan, @on_form[topic], at) else at
+  var unwanted: Size? = none
+  if @penalties.clash_count() > 0
+      and next_with_enemy(draft, plan, @on_form[topic], at) is some(found) {
+    at = found
+    unwanted = @on_form[topic][at]
   }
 
   // A swap between different shapes takes longer to find, so only the first partner prompts one.
   if @penalties.sum > 0.0
       and plan.units[@on_form[topic][at]].amounts != amounts
-      and random_swap(draft, plan, @on_form, unit, edit rng) is some(swap)
+      and random_swap(draft, plan, @on_form, unit, edit rng, unwanted) is some(swap)
       and @is_better(draft, plan, swap.leaving, swap.joining)
       and @exchange(edit draft, plan, swap.leaving, swap.joining) {
     return

@@ -6,20 +6,28 @@ import ./plans { Plan }
 
 pub data Swap { leaving: List<Size>, joining: List<Size> }
 
-// Looks at random for a swap that brings in this unit, and leaves each topic with as many items as
-// it had. `on_form` has the open form's units for each topic. No other rule is checked.
+// Looks at random for a swap that brings in this unit, takes out any that's `unwanted`, and leaves
+// each topic with as many items as it had. `on_form` has the open form's units for each topic. No
+// other rule is checked.
 pub fn random_swap(
   draft: Draft,
   plan: Plan,
   on_form: [List<Size>],
   unit: Size,
   edit rng: Rng,
+  unwanted: Size? = none,
 ) -> Swap? {
   var swap = Swap { leaving: [], joining: [unit] }, surplus = List<Surplus>()
   add_surplus(edit surplus, plan, unit, 1)
 
   // A large bundle may have to be exchanged for as many single items.
   var largest = plan.units[unit].items.size, tries = 0
+  if unwanted is some(other) {
+    swap.leaving.push(other)
+    add_surplus(edit surplus, plan, other, -1)
+    largest = max(largest, plan.units[other].items.size)
+  }
+
   while surplus.first_where(each => each.count != 0) is some(uneven) {
     if tries == 8 + 2 * largest { return none }
     tries += 1

@@ -58,6 +58,15 @@ test "a total is met although the items that it needs have enemies" {
   }
 }
 
+test "it's met too when those enemies are in bundles, which single items have to replace" {
+  set_time_limit(120s)
+  bundles: List<List<Text>> = List.filled_by(50, at => ["a{2 * at + 10}", "a{2 * at + 11}"])
+  pairs: List<List<Text>> = List.filled_by(50, at => ["a{2 * at + 10}", "a{at % 10}"])
+  bank = Bank.new(core_bank(10).items, bundles, never_together: pairs)
+  blueprint = Blueprint { ..asking([("a", 50)]), totals: [Total { measure: "core", least: 10 }] }
+  expect count_different(draw(bank, blueprint, 10, seed: each(0..3), max_backtracks: 2000)) == 10
+}
+
 // Topics a and b have 80 items each, in studies of this size. A study can be in only one topic.
 fn study_bank(size: Size) -> Bank {
   var pairs = List<List<Text>>()
