@@ -92,10 +92,10 @@ test "an odd total of even items is named, and not a large group" {
   expect draw(bank, ten_worth(30), 1, seed).size == 1
 }
 
+// test/blame.stet has the same request at the default bound.
 test "so is a total that only the search finds out of reach" {
-  set_time_limit(120s)
   bank = grouped_bank([0, 10, 11], 200)
-  expect draw(bank, ten_worth(15), 1, seed: 0) fails Blocked { rule: :total("points"), .. }
+  expect blockage(bank, ten_worth(15), 1)?.rule == :total("points")
   for seed in 0..10 { expect draw(bank, ten_worth(21), 1, seed).size == 1 }
 }
 
