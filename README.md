@@ -38,7 +38,7 @@ All positions count from 0, and a limit that's left out is no limit.
 |-|-|
 | An exact number of items on a topic | A `Quota` in one `Section` of the `Blueprint` |
 | Items that appear side by side and in order, or not at all | Their ids, in `bundles` |
-| At most one of some items on a form | Their ids, in `never_together` |
+| At most one of some items on a form, which makes them *enemies* | Their ids, in `never_together` |
 | No item on more than so many forms | `Blueprint.max_uses`. An item's own `max_uses` replaces it |
 | No two forms with more than so many items in common | `Blueprint.max_shared` |
 | Forms that are equally hard, equally long or worth the same | `Item.measures`, and a `Total` in `Blueprint.totals` |
@@ -59,9 +59,7 @@ Each form starts from the least used items, and some are then swapped until it m
 total that's far from the bank's average has to use some items more than others.
 
 Exact totals, several at once, and ones well away from the average usually take no backtracking.
-**A very tight request may be given up on,** although forms exist. That happens when two totals
-together need nearly every use of the same items, when a bank of bundles is pushed to its limit, or
-when very few choices of items hit the totals exactly. So give a measure such as seconds a range.
+Give a measure such as seconds a range, since very few choices of items may hit it exactly.
 
 ## From easy to hard
 Give a section an `order` that names one of your items' measures. The measure needn't have a total.
@@ -107,11 +105,11 @@ that give one form give as many as you ask for.**
 Looking for different forms comes out of the same `max_backtracks`, and has what's left once forms
 that follow your rules have been found. **If that runs out, you get forms with repeats,** and no
 failure. The default is enough for 100,000 of 184,756 possible forms, or for all of a few thousand,
-but may not be for nearly all of many more, or under a tight limit on reuse. To make any repeat a
-failure, set `max_shared` to one less than a form's length.
+but may not be for nearly all of many more, under a tight limit on reuse, or for thousands of forms
+with many enemies. To make any repeat a failure, set `max_shared` to one less than a form's length.
 
 When repeats can't be avoided, the search can't always be sure of that, above all under a limit on
-reuse. It then uses all of `max_backtracks`, so a huge bound can make even a draw that succeeds slow.
+reuse or with a total. It then uses all of `max_backtracks`, so even a draw that succeeds can be slow.
 
 ## When it fails
 A mistake, such as an unknown id, a topic that's counted twice or a total or an order of a measure that
@@ -127,20 +125,41 @@ no item has, fails with a `BankError` or a `BlueprintError`. A search that finds
   left out with their bundles, and their limits are listed after the counts.
 - Each total is a rule of its own, `:total(measure)` or `:section_total(section, measure)`. If there's
   no other shortage, and even the best items couldn't reach a total, each used as often as it may be,
-  the request is `:impossible` whatever `max_backtracks` is. So it is if the items' values go up in steps
-  that skip the total, as with an odd total of even items. Just those totals are then named.
+  the request is `:impossible` whatever `max_backtracks` is. So it is if the items' values go up in
+  steps that skip the total, as with an odd total of even items. Just those totals are then named.
 - `blocked.outcome` is `:impossible` if no such forms exist. It's `:gave_up` if the search took back
-  `max_backtracks` choices (100,000 unless you pass another number) without settling that. A request
-  that's very near the limit of what's possible can end this way, and a looser rule, another seed or
-  more backtracks may get past it. All the forms share those backtracks, so for tens of thousands of
-  forms with bundles or items that must never meet, allow several for each form.
+  `max_backtracks` choices (100,000 unless you pass another number) without settling that. A looser
+  rule, another seed or more backtracks may get past it.
 
-From a bank of 10,000 items with every kind of rule, 1,000 forms of 100 questions take about 0.3 s, and
-10,000 forms take about 8 s. With `max_shared`, the time grows with the square of the number of forms.
-Ordering every section adds about 0.03 s to 1,000 forms.
-With three totals, those 1,000 forms take 1 s, or about 4 s if the totals are far from the average.
-A total that can't be met for a reason that counting misses is
-slow to give up on: 15 to 45 s for forms of 100 at the default bound, and less with a lower one.
+**These kinds of request may still be given up on,** although forms exist:
+- A limit on reuse that leaves almost no uses to spare, along with bundles, many enemies or two totals
+  that need the same items.
+- A `max_shared` that's near the least that's possible.
+- Totals that very few choices of items hit.
+- Enemies that leave very few forms, or none but in a small corner of the bank that looks like the
+  rest. Many enemies are otherwise no trouble, whether they're in pairs, in blocks or around the items
+  that a total needs.
+- Many forms under a limit on reuse or overlap, if each takes some backtracking, since they all share
+  the bound. Allow several backtracks for each form with bundles or a few enemies. With many enemies,
+  allow 100 for the first form and 10 or more for each other, or hundreds each if much of the bank
+  can't be used at all. With no such limit, too small a bound gives repeats instead.
+
+## How long it takes
+These are for a bank of 10,000 items and forms of 100 questions, at the default bound. A slower or a
+busy machine can take twice as long.
+
+| Request | Time |
+|-|-|
+| 1,000 forms, with every kind of rule but totals | About 0.3 s. Ordering every section adds 0.03 s |
+| 10,000 such forms | About 8 s. With `max_shared`, it grows with the square of their number |
+| 1,000 forms with three totals | 1 to 2 s, or about 5 s if those are far from the average |
+| A failure that counting shows, such as an odd total of even items | Under 1 s |
+| Giving up on enemies that leave too few items | Up to 1 minute |
+| Giving up on a total that can't be met, for a reason that counting misses | Up to 3 minutes |
+| Giving up on a tight `max_shared`, such as 1 for 1,000 forms from one topic | Up to 3 minutes, or 5 with totals |
+| **Succeeding** with up to 1,000 forms, when a total forces repeats | Up to 90 s |
+
+The last four go on until the backtracks run out, so a lower `max_backtracks` shortens them.
 
 ## What's proved
 Nothing proves that `draw` ends or that it never panics.
@@ -184,8 +203,8 @@ shuffle ever broke one of these rules, `draw` would panic and return no forms.
 - That the search finds forms when they exist, and says `:impossible` only when they don't. Thousands
   of small requests, with sections, pins and totals, are compared with a model that tries every
   combination. Hundreds of larger ones are built around forms that are known to exist, and a few of
-  the tightest are given up on. A roomy request can be given up on too, if large blocks of items in
-  different topics must never meet (see REVIEWS.md).
+  the tightest are given up on. Roomy ones with a great many enemies all get their forms.
+- The times above. slow/times.stet checks the last four, and has to be run by hand.
 - That ordinary totals are met within the default bound, with the least used items that they allow.
 - That forms differ when they can, and that the reuse stays even. For small requests, the model finds
   no set of forms with fewer repeats. Larger ones get as many different forms as are known to exist.
