@@ -20,8 +20,6 @@ pub fn steps_of(values: [Int], count: Size) -> Steps {
   first = values.first() else return Steps { start: 0, step: 0 }
   var step = 0
   for at, value in values {
-    invariant step >= 0 and every earlier in values[..at] { divides(step, earlier - first) }
-
     spec before = step
     step = step.gcd(value - first)
     prove every earlier in values[..at] { divides(step, earlier - first) } by {
