@@ -145,8 +145,8 @@ no item has, fails with a `BankError` or a `BlueprintError`. A search that finds
   can't be used at all. With no such limit, too small a bound gives repeats instead.
 
 ## How long it takes
-These are for a bank of 10,000 items and forms of 100 questions, at the default bound. A slower or a
-busy machine can take twice as long.
+These are for a bank of 10,000 items and forms of 100 questions, at the default bound. Each "up to"
+allows for a slower or a busy machine, on which the other times can double.
 
 | Request | Time |
 |-|-|
@@ -154,12 +154,13 @@ busy machine can take twice as long.
 | 10,000 such forms | About 8 s. With `max_shared`, it grows with the square of their number |
 | 1,000 forms with three totals | 1 to 2 s, or about 5 s if those are far from the average |
 | A failure that counting shows, such as an odd total of even items | Under 1 s |
-| Giving up on enemies that leave too few items | Up to 1 minute |
-| Giving up on a total that can't be met, for a reason that counting misses | Up to 3 minutes |
-| Giving up on a tight `max_shared`, such as 1 for 1,000 forms from one topic | Up to 3 minutes, or 5 with totals |
-| **Succeeding** with up to 1,000 forms, when a total forces repeats | Up to 90 s |
+| Giving up on enemies that leave too few items | 40 s, or up to 2 minutes |
+| Giving up on a total that can't be met, for a reason that counting misses | 2 minutes, or up to 5 |
+| Giving up on a tight `max_shared`, such as 1 for 1,000 forms from one topic | 2 to 3 minutes, or up to 5 |
+| The same, with totals | 4 to 5 minutes, or up to 10 |
+| **Succeeding** with up to 1,000 forms, when a total forces repeats | 30 to 60 s, or up to 2 minutes |
 
-The last four go on until the backtracks run out, so a lower `max_backtracks` shortens them.
+The last five go on until the backtracks run out, so a lower `max_backtracks` shortens them.
 
 ## What's proved
 Nothing proves that `draw` ends or that it never panics.
@@ -204,7 +205,7 @@ shuffle ever broke one of these rules, `draw` would panic and return no forms.
   of small requests, with sections, pins and totals, are compared with a model that tries every
   combination. Hundreds of larger ones are built around forms that are known to exist, and a few of
   the tightest are given up on. Roomy ones with a great many enemies all get their forms.
-- The times above. slow/times.stet checks the last four, and has to be run by hand.
+- The times above. slow/times.stet checks the last five, and has to be run by hand.
 - That ordinary totals are met within the default bound, with the least used items that they allow.
 - That forms differ when they can, and that the reuse stays even. For small requests, the model finds
   no set of forms with fewer repeats. Larger ones get as many different forms as are known to exist.

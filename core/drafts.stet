@@ -87,8 +87,7 @@ pub fn Draft.obstacle(self, plan: Plan, number: Size) -> Size? {
   unit = plan.units[number]
   if unit.amounts.any(amount => amount.count > @needs[amount.topic]) { return unit.fit_rule }
 
-  // A large group bars most units from any form, so it would otherwise get a hopeless total's
-  // blame.
+  // A large group bars most units from any form, and mustn't get a hopeless total's blame for that.
   if not @allows_enemies
       and unit.groups.first_where(each => @group_counts[each] > 0) is some(group) {
     return @barring_total(plan, number) else group

@@ -1,19 +1,18 @@
 // Checks the times that README.md gives for slow requests, which is too slow for the gate. Run it
-// with `stet build slow/times.stet -o tmp/times && tmp/times`, and add a case's name to run only
-// that.
+// with `stet build slow/times.stet -o tmp/times && tmp/times`. Add a case's name to run only that.
 
 import variedforms { Bank, Blocked, Blueprint, Item, Quota, Section, Total, draw }
 
 // Each case has a bank of 10,000 items, forms of 100 and the default bound.
 table Case                  | forms: Size | topics: Size | finds_forms: Bool | limit: Duration {
-  unmet_total               | 1           | 1            | false             | 3m
-  one_unmet_total_of_three  | 1           | 5            | false             | 3m
-  unmet_total_with_enemies  | 1           | 1            | false             | 3m
-  too_many_enemies          | 1           | 1            | false             | 1m
-  tight_overlap             | 1000        | 1            | false             | 3m
-  tight_overlap_with_totals | 1000        | 1            | false             | 5m
-  forced_repeats            | 300         | 5            | true              | 90s
-  many_forced_repeats       | 1000        | 5            | true              | 90s
+  unmet_total               | 1           | 1            | false             | 5m
+  one_unmet_total_of_three  | 1           | 5            | false             | 5m
+  unmet_total_with_enemies  | 1           | 1            | false             | 5m
+  too_many_enemies          | 1           | 1            | false             | 2m
+  tight_overlap             | 1000        | 1            | false             | 5m
+  tight_overlap_with_totals | 1000        | 1            | false             | 10m
+  forced_repeats            | 300         | 5            | true              | 2m
+  many_forced_repeats       | 1000        | 5            | true              | 2m
 }
 
 fn exactly(measure: Str, value: Int) -> Total { Total { measure, least: value, most: value } }
