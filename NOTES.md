@@ -13,13 +13,13 @@ None.
 7. A failed search names the rule that blocked it most, and says that my request is impossible only
    if it is.
 8. I never get the same form twice when different ones are allowed and can be found within my bound on
-   backtracking. Two forms are the same if they have the same items, in whatever order.
-9. Avoiding repeats never breaks another rule, never costs me my forms, and is never blamed.
-10. Every form is within every total that I set, for the whole form and for each section.
-11. Meeting a total never breaks another rule.
-12. Ordering a section never changes which items each form has for my seed, or whether forms are found.
-13. The same arguments give me the same forms.
-14. With no limit on reuse or overlap, if my seed and bound give me one form, they give me as many as I
+   backtracking. Avoiding repeats never breaks another rule, never costs me my forms, and is never
+   blamed. Two forms are the same if they have the same items, in whatever order.
+9. Every form is within every total that I set, for the whole form and for each section, and meeting
+   one never breaks another rule.
+10. The same arguments give me the same forms. Ordering a section never changes which items each form
+    has, or whether forms are found.
+11. With no limit on reuse or overlap, if my seed and bound give me one form, they give me as many as I
     ask for.
 
 ## Other rules
@@ -59,7 +59,7 @@ None.
 - Backtracks go first on finding the forms at all, and only those left over go on replacing repeats,
   so a `max_backtracks` of 0 replaces none. A repeat that's met on the way is a dead end. Repeats
   that remain are moved towards the end of the list.
-- For rule 14, a retired item isn't a limit, and nor is a `max_uses` of at least the number of forms or
+- For rule 11, a retired item isn't a limit, and nor is a `max_uses` of at least the number of forms or
   a `max_shared` of at least a form's length. Such a request fails just as it would for one form. Forms
   that are still missing when the bound runs out are copies of those that were found, in turn.
 - Asking for no forms returns an empty list, and a blueprint with no counts gives empty forms.
