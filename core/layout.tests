@@ -1,6 +1,7 @@
 import random
 import ./banks { Item, Pin }
 import ./blueprints { Quota, Section }
+import /tests/helpers { section }
 
 // Returns every order that comes up when the whole bank is arranged many times.
 fn orders(bank: Bank, sections: [Section]) -> Set<Text> {
@@ -14,10 +15,6 @@ fn orders(bank: Bank, sections: [Section]) -> Set<Text> {
   }
 
   seen
-}
-
-fn section(name: Str, count: Size, is_pinned: Bool = false) -> Section {
-  Section { name, quotas: [Quota { topic: name, count }], is_pinned }
 }
 
 test "sections are shuffled around a pinned one, and each stays in one piece" {

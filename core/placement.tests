@@ -1,10 +1,6 @@
 import ./banks { Item }
-import ./blueprints { Quota }
 import ./keys { Key }
-
-fn section(name: Str, count: Size, is_pinned: Bool = false) -> Section {
-  Section { name, quotas: [Quota { topic: name, count }], is_pinned }
-}
+import /tests/helpers { section }
 
 // Reads a form such as "A0 B1", which asks item 0 in section A and then item 1 in section B.
 fn form_of(layout: Str) -> Form {

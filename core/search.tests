@@ -89,9 +89,8 @@ fn Request.puts_out_of_reach(self, total: Total, quotas: [Quota], ids: [Text]) -
 
 fn Request.barring_totals(self, ids: [Text]) -> List<Rule> {
   var rules = List<Rule>()
-  quotas = @blueprint.sections.flat_map(section => section.quotas)
   for total in @blueprint.totals {
-    if @puts_out_of_reach(total, quotas, ids) { rules.push(:total(total.measure)) }
+    if @puts_out_of_reach(total, @quotas(), ids) { rules.push(:total(total.measure)) }
   }
 
   for section in @blueprint.sections {

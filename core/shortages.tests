@@ -33,7 +33,7 @@ fn Request.fewest_pairs(self, quota: Quota) -> Int? {
 // Returns whether there's a shortage.
 fn check_counting(request: Request) -> Bool {
   plan = Plan.new(request.bank(), request.blueprint)
-  quotas = request.blueprint.sections.flat_map(section => section.quotas)
+  quotas = request.quotas()
   pairs = quotas.filter_map(quota => request.fewest_pairs(quota))
   form_pairs = request.count * (request.count - 1)
   is_short = quotas.any(quota => not request.can_make_up(quota))
@@ -109,9 +109,8 @@ fn Request.can_reach(self, total: Total, quotas: [Quota]) -> Bool {
 
 fn Request.totals_out_of_reach(self) -> List<Rule> {
   var rules = List<Rule>()
-  quotas = @blueprint.sections.flat_map(section => section.quotas)
   for total in @blueprint.totals {
-    if not @can_reach(total, quotas) { rules.push(:total(total.measure)) }
+    if not @can_reach(total, @quotas()) { rules.push(:total(total.measure)) }
   }
 
   for section in @blueprint.sections {

@@ -2,20 +2,14 @@
 // named is the one that would lose a tie.
 
 import random
-import variedforms { Bank, Blocked, Blueprint, Rule, Total, draw }
-import ./helpers { asking, blockage, exactly, items_on, measured }
-
-fn expect_blames(bank: Bank, blueprint: Blueprint, count: Size, expected: [(Rule, Int)]) {
-  blocked = blockage(bank, blueprint, count) else panic("it found forms")
-  expect blocked.blames.map(blame => (blame.rule, blame.times)) == expected
-  expect blocked.rule == expected[0].0
-}
+import variedforms { Bank, Blocked, Rule, Total, draw }
+import ./helpers { asking, blockage, expect_impossible, items_on, measured, ten_worth }
 
 test "a shortage counts against a limit once for each item that it holds back" {
   var items = items_on("maps", 5)
   items[0].max_uses = 2
   items[1].max_uses = 6
-  expect_blames(Bank.new(items), asking([("maps", 2)], max_uses: 1), 6, [
+  expect_impossible(Bank.new(items), asking([("maps", 2)], max_uses: 1), 6, [
     (:max_uses, 3),
     (:item_max_uses("maps0"), 1),
   ])
@@ -25,7 +19,7 @@ test "a bundle that's held back counts in each topic that's short, and in no oth
   var items = items_on("maps", 2) + items_on("coins", 1) + items_on("flags", 5)
   items[0].max_uses = 1
   bank = Bank.new(items, [["coins0", "maps0", "flags0"]])
-  expect_blames(bank, asking([("maps", 1), ("coins", 1), ("flags", 1)], max_uses: 2), 4, [
+  expect_impossible(bank, asking([("maps", 1), ("coins", 1), ("flags", 1)], max_uses: 2), 4, [
     (:item_max_uses("maps0"), 2),
     (:max_uses, 1),
   ])
@@ -33,7 +27,7 @@ test "a bundle that's held back counts in each topic that's short, and in no oth
 
 test "each topic with too few items counts once" {
   bank = Bank.new(items_on("maps", 2) + items_on("coins", 2))
-  expect_blames(bank, asking([("maps", 3), ("coins", 2), ("flags", 5)]), 1, [
+  expect_impossible(bank, asking([("maps", 3), ("coins", 2), ("flags", 5)]), 1, [
     (:quota("maps"), 1),
     (:quota("flags"), 1),
   ])
@@ -41,7 +35,7 @@ test "each topic with too few items counts once" {
 
 test "a shortage of uses is named ahead of too much overlap" {
   blueprint = asking([("maps", 2)], max_uses: 1, max_shared: 0)
-  expect_blames(Bank.new(items_on("maps", 4)), blueprint, 3, [(:max_uses, 4)])
+  expect_impossible(Bank.new(items_on("maps", 4)), blueprint, 3, [(:max_uses, 4)])
 }
 
 // Taking one enemy bars the other two, and once that one is ruled out, the next bars one. The third
@@ -49,17 +43,16 @@ test "a shortage of uses is named ahead of too much overlap" {
 test "a search adds up the blame from all of its dead ends" {
   enemies: List<Text> = ["maps0", "maps1", "maps2"]
   bank = Bank.new(items_on("maps", 3), never_together: [enemies])
-  expect_blames(bank, asking([("maps", 2)]), 1, [(:never_together(enemies), 3)])
+  expect_impossible(bank, asking([("maps", 2)]), 1, [(:never_together(enemies), 3)], 2000)
 }
 
 // The bundle is too large at both dead ends, and an enemy is barred only at the first.
 test "the rule that blocked most is named, though another blocked as early" {
   bundle: List<Text> = ["maps0", "maps1", "maps2"]
   enemies: List<Text> = ["maps3", "maps4"]
-  expect_blames(Bank.new(items_on("maps", 5), [bundle], [enemies]), asking([("maps", 2)]), 1, [
-    (:bundle(bundle), 2),
-    (:never_together(enemies), 1),
-  ])
+  bank = Bank.new(items_on("maps", 5), [bundle], [enemies])
+  blames: List<(Rule, Int)> = [(:bundle(bundle), 2), (:never_together(enemies), 1)]
+  expect_impossible(bank, asking([("maps", 2)]), 1, blames, max_backtracks: 2000)
 }
 
 test "a rule isn't blamed for barring items from a topic that was filled anyway" {
@@ -79,10 +72,6 @@ fn first_ids(count: Size) -> List<Text> { List.filled_by(count, at => "{at}") }
 fn grouped_bank(points: [Int], group_size: Size) -> Bank {
   items = List.filled_by(300, at => measured("{at}", "maps", "points", points[at % points.size]))
   Bank.new(items, never_together: [first_ids(group_size)])
-}
-
-fn ten_worth(points: Int) -> Blueprint {
-  Blueprint { ..asking([("maps", 10)]), totals: [exactly("points", points)] }
 }
 
 test "an odd total of even items is named, and not a large group" {

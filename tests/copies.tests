@@ -7,9 +7,8 @@ import ./requests { Request, random_request, roomy_request, with_random_totals }
 // Retired items stay so. Any other limit is removed, or is just loose enough to bar nothing.
 fn without_limits(take request: Request, edit rng: Rng) -> Request {
   is_loose = rng.chance(0.3)
-  length = request.blueprint.sections.sum(section => section.quotas.sum(quota => quota.count))
   request.blueprint.max_uses = if is_loose { request.count } else { none }
-  request.blueprint.max_shared = if is_loose { length } else { none }
+  request.blueprint.max_shared = if is_loose { request.length() } else { none }
   for edit item in request.items {
     if item.max_uses != 0 { item.max_uses = none }
   }

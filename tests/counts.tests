@@ -1,16 +1,9 @@
 // Topics whose count can't be made up from the items and bundles that aren't retired.
 
 import random
-import variedforms { Bank, Blueprint, Item, Rule, draw }
-import ./helpers { asking, blockage, count_different, ids_of, items_on }
+import variedforms { Bank, Item, Rule, draw }
+import ./helpers { asking, blockage, count_different, expect_impossible, ids_of, items_on }
 import ./requests { Request, lumpy_request, random_request }
-
-// Expects that these rules are blamed, in this order and once each, without any search.
-fn expect_impossible(bank: Bank, blueprint: Blueprint, count: Size, rules: [Rule]) {
-  blocked = blockage(bank, blueprint, count, max_backtracks: 0) else panic("it found forms")
-  expect blocked.outcome == :impossible and blocked.rule == rules[0]
-  expect blocked.blames.map(blame => (blame.rule, blame.times)) == rules.map(rule => (rule, 1))
-}
 
 fn thirty_pairs_and(singles: [Item]) -> Bank {
   pairs: List<List<Text>> = List.filled_by(30, at => ["maps{2 * at}", "maps{2 * at + 1}"])
@@ -26,7 +19,7 @@ fn retiring(take items: List<Item>, ids: [Text]) -> List<Item> {
 }
 
 test "pairs can't make up an odd count" {
-  expect_impossible(thirty_pairs_and([]), asking([("maps", 11)]), 3, [:quota("maps")])
+  expect_impossible(thirty_pairs_and([]), asking([("maps", 11)]), 3, [(:quota("maps"), 1)])
 }
 
 test "they can with one single item, unless it's retired" {
@@ -36,7 +29,10 @@ test "they can with one single item, unless it's retired" {
   expect forms.all(form => ids_of(form).has("single"))
 
   bank = thirty_pairs_and([Item { ..single, max_uses: 0 }])
-  expect_impossible(bank, asking([("maps", 11)]), 3, [:quota("maps"), :item_max_uses("single")])
+  expect_impossible(bank, asking([("maps", 11)]), 3, [
+    (:quota("maps"), 1),
+    (:item_max_uses("single"), 1),
+  ])
 }
 
 test "a topic that retired items leave too small is named, and they follow it" {
@@ -44,37 +40,34 @@ test "a topic that retired items leave too small is named, and they follow it" {
   bank = Bank.new(retiring(items_on("maps", 12), retired))
   var rules: List<Rule> = [:quota("maps")]
   for id in retired { rules.push(:item_max_uses(id)) }
-  expect_impossible(bank, asking([("maps", 10)]), 5, rules)
+  expect_impossible(bank, asking([("maps", 10)]), 5, rules.map(rule => (rule, 1)))
   expect draw(bank, asking([("maps", 10)]), 0, seed: 1).is_empty()
 }
 
 test "a topic whose bundles are all too large is named" {
   bank = Bank.new(items_on("maps", 3), [["maps0", "maps1", "maps2"]])
-  expect_impossible(bank, asking([("maps", 2)]), 1, [:quota("maps")])
+  expect_impossible(bank, asking([("maps", 2)]), 1, [(:quota("maps"), 1)])
 }
 
 test "each retired item of a bundle counts once, whichever topics it's in and keeps short" {
   items = items_on("maps", 1) + items_on("coins", 1) + items_on("other", 1) + items_on("flags", 2)
   bank = Bank.new(retiring(items, ["maps0", "other0", "flags0"]), [["maps0", "coins0", "other0"]])
   expect_impossible(bank, asking([("maps", 1), ("coins", 1), ("flags", 1)], max_uses: 1), 2, [
-    :quota("maps"),
-    :quota("coins"),
-    :item_max_uses("maps0"),
-    :item_max_uses("other0"),
+    (:quota("maps"), 1),
+    (:quota("coins"), 1),
+    (:item_max_uses("maps0"), 1),
+    (:item_max_uses("other0"), 1),
   ])
 }
 
 test "a blueprint that allows no uses doesn't retire its items" {
   bank = Bank.new(items_on("maps", 5))
-  expect blockage(bank, asking([("maps", 3)], max_uses: 0), 1) is some(blocked)
-    and blocked.outcome == :impossible
-    and blocked.blames.map(blame => (blame.rule, blame.times)) == [(:max_uses, 5)]
+  expect_impossible(bank, asking([("maps", 3)], max_uses: 0), 1, [(:max_uses, 5)])
 }
 
 // Works out the blame from the request alone. Returns whether any count can't be made up.
 fn check_counts(request: Request) -> Bool {
-  quotas = request.blueprint.sections.flat_map(section => section.quotas)
-  short = quotas.filter(quota => not request.can_make_up(quota)).map(quota => quota.topic)
+  short = request.quotas().filter(quota => not request.can_make_up(quota)).map(quota => quota.topic)
   if short.is_empty() {
     if blockage(request.bank(), request.blueprint, request.count, 0) is some(blocked) {
       expect not blocked.blames.any(blame => blame.rule is :quota(_))
@@ -89,7 +82,7 @@ fn check_counts(request: Request) -> Bool {
     if item.max_uses == 0 and is_missed { rules.push(:item_max_uses(item.id)) }
   }
 
-  expect_impossible(request.bank(), request.blueprint, request.count, rules)
+  expect_impossible(request.bank(), request.blueprint, request.count, rules.map(rule => (rule, 1)))
   true
 }
 

@@ -1,5 +1,5 @@
 import variedforms { Bank, Blocked, draw }
-import ./helpers { asking, blockage, ids_of, items_on }
+import ./helpers { asking, blockage, count_uses, ids_of, items_on }
 
 test "the same seed gives the same forms, and another gives others" {
   bank = Bank.new(items_on("maps", 20))
@@ -19,12 +19,8 @@ test "the seed decides which items are drawn, and favors no set of them" {
 }
 
 test "even with no limits, the forms are spread evenly over the bank" {
-  var uses = Map<Text, Int>()
-  for form in draw(Bank.new(items_on("maps", 20)), asking([("maps", 6)]), 10, seed: 1) {
-    for id in ids_of(form) { uses.increment(id) }
-  }
-
-  expect uses.size == 20 and uses.all((_, times) => times == 3)
+  bank = Bank.new(items_on("maps", 20))
+  expect count_uses(bank, draw(bank, asking([("maps", 6)]), 10, seed: 1)) == List.filled(20, 3)
 }
 
 test "asking for nothing succeeds" {

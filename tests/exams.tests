@@ -1,7 +1,9 @@
 // Totals on banks that are too large for backtracking alone to meet them.
 
 import variedforms { Bank, Blueprint, Form, Item, Quota, Section, Total, draw }
-import ./helpers { asking, blockage, count_different, exactly, measured }
+import ./helpers {
+  asking, blockage, count_different, count_uses, exactly, expect_impossible, measured, ten_worth,
+}
 import ./requests { sum_of }
 
 fn exam_item(topic: Int, n: Int) -> Item {
@@ -29,10 +31,6 @@ fn with_hard(hard: Total) -> List<Total> {
 }
 
 fn items_of(bank: Bank, form: Form) -> List<Item> { form.items.map(item => bank.items[item]) }
-
-fn count_uses(bank: Bank, forms: [Form]) -> List<Int> {
-  List.filled_by(bank.items.size, item => forms.count(form => form.items.has(item)))
-}
 
 fn spread(uses: [Int]) -> Int { uses.sorted()[uses.size - 1] - uses.sorted()[0] }
 
@@ -62,9 +60,7 @@ test "they can be much harder than the bank's average, until its hard items run 
   expect_exams(bank, forms, hard: 35)
 
   too_hard = exam(with_hard(Total { measure: "hard", least: 38 }))
-  expect blockage(bank, too_hard, 12, max_backtracks: 0) is some(blocked)
-    and blocked.outcome == :impossible
-    and blocked.blames.map(blame => (blame.rule, blame.times)) == [(:total("hard"), 1)]
+  expect_impossible(bank, too_hard, 12, [(:total("hard"), 1)])
 }
 
 test "totals are met under a limit on overlap that's tight without them" {
@@ -97,13 +93,8 @@ fn even_bank() -> Bank {
   )
 }
 
-fn ten_worth(points: Int) -> Blueprint {
-  Blueprint { ..asking([("maps", 10)]), totals: [exactly("points", points)] }
-}
-
 test "even items can't make an odd total, and the failure names it" {
-  set_time_limit(120s)
-  expect blockage(even_bank(), ten_worth(31), 1, max_backtracks: 100_000)?.rule == :total("points")
+  expect_impossible(even_bank(), ten_worth(31), 1, [(:total("points"), 1)])
 }
 
 test "a total that's nearly the most there can be still gives different forms" {

@@ -66,8 +66,7 @@ test "however its enemies lie, a roomy request gets all of its forms, and they d
   feud = each(Feud.all)
   for seed in 0..60 {
     var request = feuding_request(feud, edit rng)
-    length = request.blueprint.sections[0].quotas.sum(quota => quota.count)
-    if seed % 2 == 0 { request.blueprint.max_shared = length - 1 }
+    if seed % 2 == 0 { request.blueprint.max_shared = request.length() - 1 }
     forms = draw(request.bank(), request.blueprint, request.count, seed, max_backtracks: 5000)
     expect count_different(forms) == request.count
   }

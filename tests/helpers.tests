@@ -1,4 +1,4 @@
-import variedforms { Bank, Blocked, Blueprint, Form, Item, Quota, Section, Total, draw }
+import variedforms { Bank, Blocked, Blueprint, Form, Item, Quota, Rule, Section, Total, draw }
 
 // Makes items with ids such as "maps0" and "maps1".
 pub fn items_on(topic: Str, count: Size) -> List<Item> {
@@ -35,6 +35,16 @@ pub fn asking(
 
 pub fn exactly(measure: Str, value: Int) -> Total { Total { measure, least: value, most: value } }
 
+// Asks for ten items on maps that are worth exactly this much.
+pub fn ten_worth(points: Int) -> Blueprint {
+  Blueprint { ..asking([("maps", 10)]), totals: [exactly("points", points)] }
+}
+
+// Makes a section that counts the topic of the same name.
+pub fn section(name: Str, count: Size, is_pinned: Bool = false) -> Section {
+  Section { name, quotas: [Quota { topic: name, count }], is_pinned }
+}
+
 pub fn ids_of(form: Form) -> List<Text> { form.key.entries.map(entry => entry.item) }
 
 // Each form's ids, in order and run together.
@@ -45,6 +55,11 @@ pub fn spelled(forms: [Form]) -> List<Text> {
 // Two forms are the same if they have the same items, in whatever order.
 pub fn count_different(forms: [Form]) -> Size {
   Set.of(forms.map(form => form.items.sorted())).size
+}
+
+// For each item of the bank, how many of the forms have it.
+pub fn count_uses(bank: Bank, forms: [Form]) -> List<Int> {
+  List.filled_by(bank.items.size, item => forms.count(form => form.items.has(item)))
 }
 
 // Returns why a draw failed, or none if it didn't.
@@ -59,4 +74,18 @@ pub fn blockage(
   }
 
   none
+}
+
+// Expects `:impossible`, with just these rules blamed so many times each, and the first one named.
+// Unless it's given some backtracks, the request has to be ruled out with none.
+pub fn expect_impossible(
+  bank: Bank,
+  blueprint: Blueprint,
+  count: Size,
+  blames: [(Rule, Int)],
+  max_backtracks: Size = 0,
+) {
+  blocked = blockage(bank, blueprint, count, max_backtracks) else panic("it found forms")
+  expect blocked.outcome == :impossible and blocked.rule == blames[0].0
+  expect blocked.blames.map(blame => (blame.rule, blame.times)) == blames
 }

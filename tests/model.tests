@@ -12,10 +12,9 @@ import ./requests {
 }
 
 fn Request.allows_form(self, ids: [Text]) -> Bool {
-  quotas = @blueprint.sections.flat_map(section => section.quotas)
   chosen = @items.filter(item => ids.has(item.id))
-  ids.size == quotas.sum(quota => quota.count)
-    and quotas.all(quota => chosen.count(item => item.topic == quota.topic) == quota.count)
+  ids.size == @length()
+    and @quotas().all(quota => chosen.count(item => item.topic == quota.topic) == quota.count)
     and @bundles.all(bundle => bundle.all(id => ids.has(id)) or not bundle.any(id => ids.has(id)))
     and @groups.all(group => group.count(id => ids.has(id)) <= 1)
     and are_met(@blueprint.totals, chosen)

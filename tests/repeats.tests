@@ -1,11 +1,9 @@
 // Forms differ whenever the rules let them.
 
-import variedforms { Bank, Form, Item, draw }
-import ./helpers { asking, count_different, items_on, spelled }
+import variedforms { Bank, Item, draw }
+import ./helpers { asking, count_different, count_uses, items_on, spelled }
 
 const letters: [Str] = ["a", "b", "c", "d", "e"]
-
-fn uses_of(item: Size, forms: [Form]) -> Int { forms.count(form => form.items.has(item)) }
 
 test "30 of 243 possible forms all differ" {
   bank = Bank.new(letters.flat_map(topic => items_on(topic, 3)))
@@ -15,16 +13,17 @@ test "30 of 243 possible forms all differ" {
 
 test "every possible form is drawn before any is repeated" {
   count: Size = each(10, 20, 30)
-  forms = draw(Bank.new(items_on("maps", 6)), asking([("maps", 3)]), count, seed: each(0..50))
+  bank = Bank.new(items_on("maps", 6))
+  forms = draw(bank, asking([("maps", 3)]), count, seed: each(0..50))
   expect forms.size == count and count_different(forms) == min(count, 20)
-  for item in 0..6 { expect uses_of(item, forms) == count / 2 }
+  expect count_uses(bank, forms) == List.filled(6, count / 2)
 }
 
 test "forms differ although they have to use the bank up exactly" {
-  blueprint = asking([("maps", 3)], max_uses: 5)
-  forms = draw(Bank.new(items_on("maps", 6)), blueprint, 10, seed: each(0..100))
+  bank = Bank.new(items_on("maps", 6))
+  forms = draw(bank, asking([("maps", 3)], max_uses: 5), 10, seed: each(0..100))
   expect count_different(forms) == 10
-  for item in 0..6 { expect uses_of(item, forms) == 5 }
+  expect count_uses(bank, forms) == List.filled(6, 5)
 }
 
 test "a form is repeated only when a bundle and enemies leave no other" {
@@ -52,7 +51,7 @@ test "with no backtracks to spend on different forms, every form is still return
 test "avoiding repeats leaves the reuse nearly even" {
   bank = Bank.new(letters.flat_map(topic => items_on(topic, 3)))
   forms = draw(bank, asking(letters.map(topic => (topic, 1))), 30, seed: each(0..100))
-  for item in 0..15 { expect 9 <= uses_of(item, forms) <= 11 }
+  expect count_uses(bank, forms).all(times => 9 <= times <= 11)
 }
 
 test "hundreds of forms differ when that takes nearly all that there are, and every use" {

@@ -22,10 +22,17 @@ pub fn Request.bundle_of(self, id: Text) -> List<Text> {
   if @bundles.first_where(bundle => bundle.has(id)) is some(found) { copy found } else { [id] }
 }
 
-pub fn Request.quota(self, topic: Str) -> Int {
-  quotas = @blueprint.sections.flat_map(section => section.quotas)
-  quotas.first_where(quota => quota.topic == topic)?.count else 0
+// The quotas of all of its sections.
+pub fn Request.quotas(self) -> List<Quota> {
+  @blueprint.sections.flat_map(section => section.quotas)
 }
+
+pub fn Request.quota(self, topic: Str) -> Int {
+  @quotas().first_where(quota => quota.topic == topic)?.count else 0
+}
+
+// How many items a form has.
+pub fn Request.length(self) -> Int { @quotas().sum(quota => quota.count) }
 
 pub fn Request.has_room_for(self, bundle: [Text]) -> Bool {
   topics = bundle.map(id => @item(id).topic)

@@ -3,7 +3,7 @@
 
 import random { Rng }
 import variedforms { Bank, Blueprint, Item, Rule, Total }
-import ./helpers { asking, blockage, measured }
+import ./helpers { asking, blockage, expect_impossible, measured }
 import ./requests { sum_of }
 
 // Each topic has an offset of its own. The only items that are out of step can't be drawn.
@@ -42,9 +42,7 @@ test "a total between two steps is impossible without a search, and one that has
   least = sum + rng.between(1, step - 1)
   between = Total { measure: "points", least, most: rng.between(least, sum + step - 1) }
   rule: Rule = if is_for_section { :section_total("All", "points") } else { :total("points") }
-  expect blockage(bank, with_total(asking(counts), between, is_for_section), 1, 0) is some(blocked)
-    and blocked.outcome == :impossible
-    and blocked.blames.map(blame => (blame.rule, blame.times)) == [(rule, 1)]
+  expect_impossible(bank, with_total(asking(counts), between, is_for_section), 1, [(rule, 1)])
 
   for total in [
     Total { ..between, least: sum },

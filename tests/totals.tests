@@ -1,7 +1,7 @@
 // Totals on banks that are small enough to work out by hand.
 
-import variedforms { Bank, Blueprint, BlueprintError, Item, Quota, Rule, Section, Total, draw }
-import ./helpers { asking, blockage, exactly, measured, spelled }
+import variedforms { Bank, Blueprint, BlueprintError, Item, Quota, Section, Total, draw }
+import ./helpers { asking, exactly, expect_impossible, measured, spelled }
 
 // Items a to e are worth 1 to 5 points.
 fn small_items() -> List<Item> {
@@ -65,29 +65,25 @@ test "a measure is known if any item has it, and the form and a section may both
   expect draw(bank, blueprint, 1, seed: 1).size == 1
 }
 
-fn expect_ruled_out(bank: Bank, blueprint: Blueprint, count: Size, rule: Rule) {
-  blocked = blockage(bank, blueprint, count, max_backtracks: 0) else panic("it found forms")
-  expect blocked.outcome == :impossible
-  expect blocked.blames.map(blame => (blame.rule, blame.times)) == [(rule, 1)]
-}
-
 test "counting rules out a total that the best items can't reach, as often as they can be used" {
   var items = small_items()
-  expect_ruled_out(Bank.new(items), two_with([at_least("points", 10)]), 1, :total("points"))
-  expect_ruled_out(signed_bank(), two_with([at_most("difficulty", -3)]), 1, :total("difficulty"))
+  expect_impossible(Bank.new(items), two_with([at_least("points", 10)]), 1, [(:total("points"), 1)])
+  expect_impossible(signed_bank(), two_with([at_most("difficulty", -3)]), 1, [
+    (:total("difficulty"), 1),
+  ])
 
   eight = two_with([at_least("points", 8)])
-  expect_ruled_out(Bank.new(items), Blueprint { ..eight, max_uses: 1 }, 2, :total("points"))
+  expect_impossible(Bank.new(items), Blueprint { ..eight, max_uses: 1 }, 2, [(:total("points"), 1)])
   items[4].max_uses = 0
-  expect_ruled_out(Bank.new(items), eight, 1, :total("points"))
+  expect_impossible(Bank.new(items), eight, 1, [(:total("points"), 1)])
 }
 
 test "a section's total is named with its section, even one that asks for nothing" {
-  expect_ruled_out(timed_bank(), timed_blueprint(4), 2, :section_total("One", "minutes"))
+  expect_impossible(timed_bank(), timed_blueprint(4), 2, [(:section_total("One", "minutes"), 1)])
 
   var blueprint = timed_blueprint(2)
   blueprint.sections.push(Section { name: "Three", quotas: [], totals: [at_least("minutes", 1)] })
-  expect_ruled_out(timed_bank(), blueprint, 2, :section_total("Three", "minutes"))
+  expect_impossible(timed_bank(), blueprint, 2, [(:section_total("Three", "minutes"), 1)])
 }
 
 test "no forms need no total, and a count that can't be made up is named ahead of one" {
@@ -95,16 +91,16 @@ test "no forms need no total, and a count that can't be made up is named ahead o
   expect draw(bank, two_with([at_least("points", 10)]), 0, seed: 1, max_backtracks: 0).is_empty()
 
   six = Blueprint { ..asking([("maps", 6)]), totals: [at_least("points", 100)] }
-  expect_ruled_out(bank, six, 1, :quota("maps"))
+  expect_impossible(bank, six, 1, [(:quota("maps"), 1)])
 }
 
 test "the largest ends and counts are counted without overflow" {
   bank = Bank.new([-1, 1].map(sign => measured("{sign}", "maps", "points", sign * 1_000_000_000)))
   total = each(at_least("points", Int.max_value()), at_most("points", Int.min_value()))
-  expect_ruled_out(bank, two_with([total]), 1 << 56, :total("points"))
+  expect_impossible(bank, two_with([total]), 1 << 56, [(:total("points"), 1)])
 
   huge = Blueprint { ..asking([("maps", 1 << 56)]), totals: [total] }
-  expect_ruled_out(bank, huge, 1 << 56, :quota("maps"))
+  expect_impossible(bank, huge, 1 << 56, [(:quota("maps"), 1)])
   expect draw(bank, huge, 0, seed: 1).is_empty()
 }
 

@@ -1,8 +1,8 @@
 // A bank often has items that a blueprint can't use, or can hardly use. They mustn't be taken for
 // spare ones.
 
-import variedforms { Bank, Item, draw }
-import ./helpers { asking, blockage, items_on }
+import variedforms { Bank, Item, Rule, draw }
+import ./helpers { asking, blockage, expect_impossible, items_on }
 
 const topics: [Str] = ["a", "b", "c", "d", "e"]
 
@@ -33,15 +33,18 @@ test "nor do bundles that have a topic that isn't asked for" {
 
 test "such bundles don't hide a shortage of uses" {
   bank = bank_with_unasked_bundles(items_on("maps", 60))
-  expect blockage(bank, asking([("maps", 10)], max_uses: 2), 13, max_backtracks: 0) is some(blocked)
-    and blocked.outcome == :impossible
-    and blocked.rule == :max_uses
+  blames: List<(Rule, Int)> = [(:max_uses, 60)]
+  mates = List.filled_by(10, at => Rule.bundle(["other{at}", "mate of other{at}"]))
+  expect_impossible(
+    bank,
+    asking([("maps", 10)], max_uses: 2),
+    13,
+    blames + mates.map(rule => (rule, 1)),
+  )
 }
 
 test "items with few uses or none don't hide that the forms must overlap too much" {
   bank = bank_with_older_items(each(0, 1))
   blueprint = asking(topics.map(topic => (topic, 10)), max_shared: 5)
-  expect blockage(bank, blueprint, 60, max_backtracks: 0) is some(blocked)
-    and blocked.outcome == :impossible
-    and blocked.rule == :max_shared
+  expect_impossible(bank, blueprint, 60, [(:max_shared, 1)])
 }
