@@ -1,6 +1,5 @@
 // The bound on backtracking, as a caller sees it.
 
-import random
 import variedforms { Bank, Blocked, draw }
 import ./helpers { asking, blockage, items_on }
 
@@ -38,4 +37,10 @@ test "a search that has tried everything by its last backtrack says impossible" 
   bank = Bank.new(items_on("maps", 2), never_together: [["maps0", "maps1"]])
   expect blockage(bank, asking([("maps", 2)]), 1, max_backtracks: 0)?.outcome == :gave_up
   expect blockage(bank, asking([("maps", 2)]), 1, max_backtracks: 1)?.outcome == :impossible
+}
+
+test "running out of backtracks isn't reported as impossible" {
+  bank = Bank.new(items_on("maps", 4), never_together: [["maps0", "maps1", "maps2"]])
+  expect blockage(bank, asking([("maps", 3)]), 1, max_backtracks: 0)?.outcome == :gave_up
+  expect blockage(bank, asking([("maps", 3)]), 1)?.outcome == :impossible
 }

@@ -1,9 +1,32 @@
-// Failures whose counts are worked out by hand. Where two rules compete, the one that should be
-// named is the one that would lose a tie.
+// Which rule a failure names, and how often each is blamed. The counts are worked out by hand.
+// Where two rules compete, the one that should be named is the one that would lose a tie.
 
 import random
 import variedforms { Bank, Blocked, Rule, Total, draw }
 import ./helpers { asking, blockage, expect_impossible, items_on, measured, ten_worth }
+
+test "a bundle that doesn't fit is named, unless its size alone leaves a count unmet" {
+  mixed = Bank.new(items_on("maps", 2) + items_on("other", 1), [["maps0", "other0"]])
+  expect blockage(mixed, asking([("maps", 2)]), 1)?.rule == :bundle(["maps0", "other0"])
+
+  bank = Bank.new(items_on("maps", 4), [["maps0", "maps1", "maps2"]])
+  expect blockage(bank, asking([("maps", 2)]), 1)?.rule == :quota("maps")
+}
+
+test "the group that keeps too many items apart is named" {
+  bank = Bank.new(items_on("maps", 4), never_together: [["maps0", "maps1", "maps2"]])
+  expect blockage(bank, asking([("maps", 3)]), 1)?.rule
+    == :never_together(["maps0", "maps1", "maps2"])
+}
+
+test "a limit on reuse or overlap is named" {
+  var items = items_on("maps", 4)
+  expect blockage(Bank.new(items), asking([("maps", 2)], max_uses: 1), 3)?.rule == :max_uses
+  expect blockage(Bank.new(items), asking([("maps", 3)], max_shared: 1), 2)?.rule == :max_shared
+
+  items[2].max_uses = 1
+  expect blockage(Bank.new(items), asking([("maps", 4)]), 2)?.rule == :item_max_uses("maps2")
+}
 
 test "a shortage counts against a limit once for each item that it holds back" {
   var items = items_on("maps", 5)

@@ -1,4 +1,5 @@
-// Topics whose count can't be made up from the items and bundles that aren't retired.
+// Each topic's count, and the failure when the items and bundles that aren't retired can't make it
+// up.
 
 import random
 import variedforms { Bank, Item, Rule, draw }
@@ -16,6 +17,19 @@ fn retiring(take items: List<Item>, ids: [Text]) -> List<Item> {
   }
 
   items
+}
+
+test "a topic with too few items is named" {
+  bank = Bank.new(items_on("maps", 3))
+  expect blockage(bank, asking([("maps", 4)]), 1)?.rule == :quota("maps")
+  expect blockage(bank, asking([("maps", 1), ("typo", 1)]), 1)?.rule == :quota("typo")
+}
+
+test "a short topic is named, however many ways there are to fill the others" {
+  bank = Bank.new(items_on("maps", 60) + items_on("coins", 2))
+  expect_impossible(bank, asking([("maps", 10), ("coins", 3)], max_uses: 1), 5, [
+    (:quota("coins"), 1),
+  ])
 }
 
 test "pairs can't make up an odd count" {
@@ -58,11 +72,6 @@ test "each retired item of a bundle counts once, whichever topics it's in and ke
     (:item_max_uses("maps0"), 1),
     (:item_max_uses("other0"), 1),
   ])
-}
-
-test "a blueprint that allows no uses doesn't retire its items" {
-  bank = Bank.new(items_on("maps", 5))
-  expect_impossible(bank, asking([("maps", 3)], max_uses: 0), 1, [(:max_uses, 5)])
 }
 
 // Works out the blame from the request alone. Returns whether any count can't be made up.

@@ -1,5 +1,5 @@
-// Requests with many forms, although items that are taken at random would nearly always meet an
-// enemy.
+// Items that must never meet (never_together). In most of these requests, items that are taken at
+// random would nearly always meet an enemy.
 
 import variedforms { Bank, Blueprint, Form, Total, draw }
 import ./helpers { asking, blockage, count_different, items_on }
@@ -109,4 +109,21 @@ test "four studies are split evenly between two topics" {
   forms = draw(study_bank(20), of_each(30), 1, seed: each(0..10))
   studies = studies_of(forms[0], 20)
   expect studies[0].size == 2 and studies[1].size == 2 and not studies[0].has_any(studies[1])
+}
+
+test "an enemy of two families doesn't stop the later forms, when each needs one of every family" {
+  var families: List<List<Text>> =
+    List.filled_by(10, family => { List.filled_by(5, at => "maps{5 * family + at}") })
+
+  for edit family in families[..2] { family.push("maps50") }
+  bank = Bank.new(items_on("maps", 51), never_together: families)
+  expect draw(bank, asking([("maps", 10)]), 10, seed: each(0..5)).size == 10
+}
+
+test "a small topic that enemies keep from being filled is found out, behind a large one" {
+  bank =
+    Bank.new(items_on("maps", 60) + items_on("coins", 2), never_together: [["coins0", "coins1"]])
+  expect blockage(bank, asking([("maps", 10), ("coins", 2)]), 5) is some(blocked)
+    and blocked.outcome == :impossible
+    and blocked.rule == :never_together(["coins0", "coins1"])
 }

@@ -1,9 +1,37 @@
-// Banks that are known to hold several forms with no item in common. Each is made by copying one
-// form's bundles, so it may have no single items to fill a gap, and then adding a few odd ones.
+// Bundles are drawn whole, and counts are filled with them although taking whatever fits would
+// leave a gap.
 
 import random { Rng }
-import variedforms { Bank, Blueprint, Item, default_max_backtracks }
-import ./helpers { asking, blockage }
+import variedforms { Bank, Blueprint, Item, default_max_backtracks, draw }
+import ./helpers { asking, blockage, bundled_bank, ids_of, items_on }
+
+test "a bundle across topics is taken when it's the only way" {
+  bank = Bank.new(items_on("maps", 4) + items_on("coins", 1), [["coins0", "maps3"]])
+  forms = draw(bank, asking([("maps", 1), ("coins", 1)]), 1, seed: each(0..10))
+  expect ids_of(forms[0]) == ["coins0", "maps3"]
+}
+
+test "a bundle with an item that isn't asked for is never drawn" {
+  bank = Bank.new(items_on("maps", 2) + items_on("other", 1), [["maps0", "other0"]])
+  expect draw(bank, asking([("maps", 1)]), 3, seed: 1).all(form => ids_of(form) == ["maps1"])
+}
+
+test "one odd item among pairs doesn't stop the later forms" {
+  bank = bundled_bank([(2, 30), (1, 1)])
+  forms = draw(bank, asking([("maps", 10)]), 30, seed: each(0..5))
+  expect Set.of(forms.flat_map(form => form.items)).size == 60
+}
+
+// Ten questions are 3 + 3 + 4, so the longer passages fall behind in uses.
+test "bundles of a size that a form needs fewer of don't stop the later forms" {
+  expect draw(bundled_bank([(3, 50), (4, 50)]), asking([("maps", 10)]), 1000, seed: 1).size == 1000
+}
+
+test "a topic that's all in bundles is filled before the topic that it shares them with" {
+  bundles: List<List<Text>> = List.filled_by(8, at => ["maps{at}", "coins{at}"])
+  bank = Bank.new(items_on("maps", 200) + items_on("coins", 8), bundles)
+  expect draw(bank, asking([("maps", 10), ("coins", 8)]), 3, seed: each(0..10)).size == 3
+}
 
 type Parts { items: List<Item> = [], bundles: List<List<Text>> = [] }
 
@@ -26,6 +54,8 @@ fn random_shape(topic_count: Int, is_mixed: Bool, edit rng: Rng) -> List<Text> {
   topics
 }
 
+// A bank that's known to hold several forms with no item in common. It's made by copying one form's
+// bundles, so it may have no single items to fill a gap, and then adding a few odd ones.
 fn parallel_bank(copies: Size, edit rng: Rng) -> (Bank, Blueprint) {
   topic_count = rng.between(1, 3)
   is_mixed = rng.chance(0.5)
