@@ -105,7 +105,7 @@ test "an odd total of even items is named, and not a large group" {
 }
 
 // test/blame.stet has the same request at the default bound.
-test "so is a total that only the search finds out of reach" {
+test "a total that only the search finds out of reach is named, and not a large group" {
   bank = grouped_bank([0, 10, 11], 200)
   expect blockage(bank, ten_worth(15), 1)?.rule == :total("points")
   for seed in 0..10 { expect draw(bank, ten_worth(21), 1, seed).size == 1 }

@@ -36,7 +36,7 @@ test "pairs can't make up an odd count" {
   expect_impossible(thirty_pairs_and([]), asking([("maps", 11)]), 3, [(:quota("maps"), 1)])
 }
 
-test "they can with one single item, unless it's retired" {
+test "pairs and one single item can make up an odd count, unless that item is retired" {
   single = Item { id: "single", topic: "maps" }
   forms = draw(thirty_pairs_and([single]), asking([("maps", 11)]), 3, seed: each(0..20))
   expect count_different(forms) == 3

@@ -1,8 +1,10 @@
 // Items that must never meet (never_together). In most of these requests, items that are taken at
 // random would nearly always meet an enemy.
 
-import variedforms { Bank, Blueprint, Form, Total, draw }
+import random { Rng }
+import variedforms { Bank, Blueprint, Form, Item, Total, draw }
 import ./helpers { asking, blockage, count_different, items_on }
+import ./requests { Request, sum_of }
 
 // Two counts, with either one listed first.
 fn in_either_order(one: (Str, Size), other: (Str, Size)) -> Blueprint {
@@ -30,7 +32,7 @@ test "a few enemies are weeded out of a long form that has nearly the whole bank
   expect draw(paired_bank(600, 20), blueprint, 1, seed: each(0..3), max_backtracks: 200).size == 1
 }
 
-test "the only form that there is can be had a hundred times" {
+test "the only form that a pair of enemies leaves can be had a hundred times" {
   set_time_limit(120s)
   bank = Bank.new(items_on("a", 20) + items_on("k", 10), never_together: [["a0", "k0"]])
   forms = draw(bank, in_either_order(("a", 19), ("k", 10)), 100, seed: each(0..10))
@@ -58,7 +60,7 @@ test "a total is met although the items that it needs have enemies" {
   }
 }
 
-test "it's met too when those enemies are in bundles, which single items have to replace" {
+test "a total is met although its items' enemies are in bundles, which single items have to replace" {
   set_time_limit(120s)
   bundles: List<List<Text>> = List.filled_by(50, at => ["a{2 * at + 10}", "a{2 * at + 11}"])
   pairs: List<List<Text>> = List.filled_by(50, at => ["a{2 * at + 10}", "a{at % 10}"])
@@ -93,12 +95,12 @@ test "each of two studies is kept to one topic, even if all of its items are nee
   expect studies == [[0], [1]] or studies == [[1], [0]]
 }
 
-test "such forms differ" {
+test "forms that keep each study to one topic all differ" {
   set_time_limit(120s)
   expect count_different(draw(study_bank(40), of_each(20), 30, seed: each(0..10))) == 30
 }
 
-test "one item more than a study has fails, and names a pair" {
+test "a count of one more than a study has fails, and names a pair of enemies" {
   set_time_limit(120s)
   expect blockage(study_bank(40), of_each(41), 1) is some(blocked)
     and blocked.rule is :never_together(_)
@@ -111,7 +113,7 @@ test "four studies are split evenly between two topics" {
   expect studies[0].size == 2 and studies[1].size == 2 and not studies[0].has_any(studies[1])
 }
 
-test "an enemy of two families doesn't stop the later forms, when each needs one of every family" {
+test "an enemy of two families doesn't stop later forms that need one of every family" {
   var families: List<List<Text>> =
     List.filled_by(10, family => { List.filled_by(5, at => "maps{5 * family + at}") })
 
@@ -126,4 +128,72 @@ test "a small topic that enemies keep from being filled is found out, behind a l
   expect blockage(bank, asking([("maps", 10), ("coins", 2)]), 5) is some(blocked)
     and blocked.outcome == :impossible
     and blocked.rule == :never_together(["coins0", "coins1"])
+}
+
+// Where the enemies are. Each item that isn't safe is an enemy of:
+// - `scattered`: a few items anywhere
+// - `blocks`: the other topics' items on its case study
+// - `core`: one of the few items that a total needs
+type Feud = scattered | blocks | core
+
+// Makes a roomy request with a great many enemies. The topic numbered n owns the nth case study,
+// and its items on that study are safe: none is an enemy of another. There are more of those than a
+// form needs, so many forms are known to exist.
+fn feuding_request(feud: Feud, edit rng: Rng) -> Request {
+  topics: List<Text> = List.filled_by(rng.between(2, 3), topic => "topic{topic}-")
+  size = Size(rng.between(12, 24))
+  var items = List<Item>(), counts = List<(Str, Size)>(), bundles = List<List<Text>>()
+  var safe = List<Size>(), form = List<Size>()
+  for number, topic in topics {
+    start = items.size + number * size
+    items.extend(items_on(topic, topics.size * size))
+    count = Size(rng.between(size / 2, size - 3))
+    counts.push((topic, count))
+    for at in 0..size { safe.push(start + at) }
+    for at in 0..count { form.push(start + at) }
+    if rng.chance(0.3) { bundles.push([items[start].id, items[start + 1].id]) }
+  }
+
+  core = rng.sample(form, 8)
+  var groups = List<List<Text>>()
+  for at, item in items {
+    if safe.has(at) { continue }
+    all = List<Size>.filled_by(items.size, other => other).filter(other => other != at)
+    enemies = match feud {
+      :scattered => rng.sample(all, 6)
+      :blocks => all.filter(other => {
+        items[other].topic != item.topic and other / size % topics.size == at / size % topics.size
+      })
+      :core => rng.sample(core, 1)
+    }
+
+    for enemy in enemies { groups.push([item.id, items[enemy].id]) }
+  }
+
+  var blueprint = asking(counts)
+  if feud == :core {
+    for at in core { items[at].measures["core"] = 1 }
+    blueprint.totals.push(Total { measure: "core", least: core.size })
+  }
+
+  if rng.chance(0.3) {
+    for at, edit item in items { item.measures["points"] = at % 3 }
+    points = sum_of(form.map(at => items[at]), "points")
+    blueprint.totals.push(Total { measure: "points", least: points - 1, most: points + 1 })
+  }
+
+  Request { items, bundles, groups, blueprint, count: rng.between(1, 6) }
+}
+
+// Half have a limit on overlap that rules out only a repeat, so that no form can be had by copying.
+test "however its enemies lie, a roomy request gets all of its forms, and they differ" {
+  set_time_limit(120s)
+  var rng = random.new(1)
+  feud = each(Feud.all)
+  for seed in 0..60 {
+    var request = feuding_request(feud, edit rng)
+    if seed % 2 == 0 { request.blueprint.max_shared = request.length() - 1 }
+    forms = draw(request.bank(), request.blueprint, request.count, seed, max_backtracks: 5000)
+    expect count_different(forms) == request.count
+  }
 }

@@ -1,4 +1,8 @@
-import variedforms { Bank, Blocked, Blueprint, Form, Item, Quota, Rule, Section, Total, draw }
+// Banks, blueprints and expectations that several files of tests share.
+
+import variedforms {
+  Bank, Blocked, Blueprint, Form, Item, Order, Quota, Rule, Section, Total, draw,
+}
 
 // Makes items with ids such as "maps0" and "maps1".
 pub fn items_on(topic: Str, count: Size) -> List<Item> {
@@ -38,6 +42,13 @@ pub fn exactly(measure: Str, value: Int) -> Total { Total { measure, least: valu
 // Asks for ten items on maps that are worth exactly this much.
 pub fn ten_worth(points: Int) -> Blueprint {
   Blueprint { ..asking([("maps", 10)]), totals: [exactly("points", points)] }
+}
+
+// Asks for so many items on maps, in this order.
+pub fn in_order(order: Order, count: Size) -> Blueprint {
+  var blueprint = asking([("maps", count)])
+  blueprint.sections[0].order = order
+  blueprint
 }
 
 // Makes a section that counts the topic of the same name.

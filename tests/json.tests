@@ -1,3 +1,5 @@
+// What can be saved as JSON and read back.
+
 import json
 import variedforms { Bank, Blueprint, Form, Item, Key, Original, Response, Total, draw }
 import ./helpers { asking }

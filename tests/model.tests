@@ -206,7 +206,7 @@ test "forms are found exactly when they exist, and as many differ as can" (seed:
   _ = check(random_request(edit rng), seed)
 }
 
-test "the same holds for a fixed run of requests, with plenty of each kind" {
+test "draw agrees with the model on a fixed run of requests, with plenty of each kind" {
   set_time_limit(120s)
   var rng = random.new(1), found = 0
   for seed in 0..3000 {
@@ -216,7 +216,7 @@ test "the same holds for a fixed run of requests, with plenty of each kind" {
   expect 500 < found < 2500
 }
 
-test "it holds too when there are about as many forms as the bank can give" {
+test "draw agrees with the model when there are about as many forms as the bank can give" {
   set_time_limit(120s)
   var rng = random.new(1), found = 0
   for seed in 0..300 {
@@ -226,12 +226,12 @@ test "it holds too when there are about as many forms as the bank can give" {
   expect found > 150
 }
 
-test "it holds with totals, for the form and for its sections" (seed: Int) {
+test "draw agrees with the model on totals, for the form and for its sections" (seed: Int) {
   var rng = random.new(seed)
   _ = check(with_random_totals(random_request(edit rng), edit rng), seed)
 }
 
-test "it holds with totals for a fixed run of requests, some of them crowded" {
+test "draw agrees with the model on totals for a fixed run of requests, some of them crowded" {
   set_time_limit(120s)
   var rng = random.new(1), found = 0
   for seed in 0..3000 {
@@ -242,7 +242,7 @@ test "it holds with totals for a fixed run of requests, some of them crowded" {
   expect 400 < found < 2500
 }
 
-test "longer forms follow the rules too, with their sections and pins in place" {
+test "forms too long for the model to search follow its rules, with their sections and pins in place" {
   set_time_limit(120s)
   var rng = random.new(1), found = 0
   has_totals = each(false, true)

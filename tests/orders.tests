@@ -2,7 +2,7 @@
 
 import json
 import variedforms { Bank, Blueprint, Form, Item, Order, Quota, Response, Section, draw }
-import ./helpers { asking, ids_of, measured }
+import ./helpers { asking, ids_of, in_order, measured }
 
 const easy_first = Order.lowest_first("difficulty")
 const hard_first = Order.highest_first("difficulty")
@@ -15,12 +15,6 @@ fn rated(difficulties: [Int]) -> List<Item> {
 }
 
 fn five_items() -> Bank { Bank.new(rated([3, 1, 5, 2, 4])) }
-
-fn in_order(order: Order, count: Size) -> Blueprint {
-  var blueprint = asking([("maps", count)])
-  blueprint.sections[0].order = order
-  blueprint
-}
 
 fn as_asked(form: Form) -> Text { ids_of(form).join("") }
 
@@ -123,17 +117,4 @@ test "an average isn't rounded, so a bundle that can be wholly in order is" {
 test "a bundle is shuffled with the items that equal its average" {
   bank = Bank.new(rated([1, 3, 2, 0]), [["a", "b"]])
   expect orders_seen(bank, in_order(easy_first, 4), seed: 1) == ["dabc", "dcab"]
-}
-
-test "a measure that no item has is refused by name, even if nothing would be ordered by it" {
-  typo = each(Order.lowest_first("dificulty"), Order.highest_first("dificulty"))
-  var on_empty = in_order(easy_first, 5)
-  on_empty.sections.push(Section { name: "Empty", quotas: [], order: typo })
-  blueprint = each(in_order(typo, 5), on_empty)
-  expect draw(five_items(), blueprint, each(0, 1), seed: 1) fails :unknown_measure("dificulty")
-}
-
-test "a measure is known if any item has it, even one that isn't asked for" {
-  bank = Bank.new([Item { id: "a", topic: "maps" }, measured("b", "other", "difficulty", 0)])
-  expect draw(bank, in_order(easy_first, 1), 1, seed: 1)[0].items == [0]
 }

@@ -89,7 +89,7 @@ test "at least as many forms differ as are known to be able to" {
   expect found > 190
 }
 
-test "with totals drawn as tightly, the forms are found, and as many differ" {
+test "forms that are known to meet tight totals are found, and as many differ as are known to" {
   set_time_limit(120s)
   var rng = random.new(3)
   for seed in 0..200 {

@@ -83,7 +83,7 @@ test "a limit on overlap that allows repeats doesn't cause them" {
   expect count_different(forms) == 20
 }
 
-test "when the backtracks run out, what they have found so far is kept" {
+test "when the backtracks run out, the different forms that they have found are kept" {
   bank = Bank.new(items_on("maps", 12))
   budgets: [Size] = [0, 100, 10_000]
   seed = each(0..3)
@@ -92,7 +92,7 @@ test "when the backtracks run out, what they have found so far is kept" {
   expect counts[0] < counts[1] < counts[2] and counts[2] == 924
 }
 
-test "it stops looking once there's nothing more to find, however long it may go on" {
+test "the search for different forms stops once there are no more, however long it may go on" {
   forever: Size = 1 << 56
   var items = items_on("maps", 6)
   expect count_different(draw(Bank.new(items), asking([("maps", 3)]), 30, 1, forever)) == 20

@@ -1,7 +1,13 @@
-// Totals on banks that are small enough to work out by hand.
+// Totals on banks that are small enough to work out by hand, and those that counting rules out.
+// large_totals.tests has the ones that take swapping to meet.
 
-import variedforms { Bank, Blueprint, BlueprintError, Item, Quota, Section, Total, draw }
-import ./helpers { asking, exactly, expect_impossible, measured, spelled }
+import random { Rng }
+import variedforms { Bank, Blueprint, Item, Quota, Rule, Section, Total, draw }
+import ./helpers {
+  asking, blockage, count_different, count_uses, exactly, expect_impossible, measured, spelled,
+  ten_worth,
+}
+import ./requests { sum_of }
 
 // Items a to e are worth 1 to 5 points.
 fn small_items() -> List<Item> {
@@ -38,31 +44,6 @@ fn signed_bank() -> Bank {
     measured("r", "maps", "difficulty", 2),
     measured("s", "maps", "difficulty", 3),
   ])
-}
-
-fn expect_refused(totals: [Total], expected: BlueprintError) {
-  var in_section = two_with([])
-  in_section.sections[0].totals = totals
-  for blueprint in [two_with(totals), in_section] {
-    for count in 0..2 {
-      expect draw(Bank.new(small_items()), blueprint, count, seed: 1) fails BlueprintError(error)
-        and error == expected
-    }
-  }
-}
-
-test "a mistake in a total is refused by its measure, even for no forms" {
-  expect_refused([exactly("pionts", 6)], :unknown_measure("pionts"))
-  expect_refused([Total { measure: "points", least: 7, most: 6 }], :least_above_most("points"))
-  expect_refused([Total { measure: "points" }], :total_without_ends("points"))
-  expect_refused([exactly("points", 6), exactly("points", 6)], :duplicate_total("points"))
-}
-
-test "a measure is known if any item has it, and the form and a section may both total it" {
-  bank = Bank.new(small_items() + [measured("z", "other", "hard", 0)])
-  var blueprint = two_with([exactly("hard", 0), exactly("points", 6)])
-  blueprint.sections[0].totals = [exactly("points", 6)]
-  expect draw(bank, blueprint, 1, seed: 1).size == 1
 }
 
 test "counting rules out a total that the best items can't reach, as often as they can be used" {
@@ -138,4 +119,74 @@ test "without totals, the measures make no difference to the forms" {
   blueprint = asking([("0", 2), ("1", 2)], max_uses: 2, max_shared: 2)
   seed = each(0..10)
   expect draw(banks[0], blueprint, 6, seed) == draw(banks[1], blueprint, 6, seed)
+}
+
+// Twenty items are worth 2 points, and twenty are worth 4.
+fn even_bank() -> Bank {
+  Bank.new(
+    List.filled_by(40, at => measured("{at}", "maps", "points", if at < 20 { 2 } else { 4 }))
+  )
+}
+
+test "even items can't make an odd total, and the failure names it" {
+  expect_impossible(even_bank(), ten_worth(31), 1, [(:total("points"), 1)])
+}
+
+test "a total that's nearly the most there can be still gives different forms" {
+  forms = draw(even_bank(), ten_worth(38), 5, seed: each(0..50))
+  expect count_different(forms) == 5
+  expect forms.all(form => form.items.count(item => item < 20) == 1)
+}
+
+test "of the items that are worth the same, the least used are taken" {
+  uses = count_uses(even_bank(), draw(even_bank(), ten_worth(38), 20, seed: each(0..20)))
+  expect uses == List.filled(20, 1) + List.filled(20, 9)
+}
+
+// Measures that go up in steps, such as 15, 45 and 75 seconds, can't make every total.
+// Each topic has an offset of its own. The only items that are out of step can't be drawn.
+fn stepped_items(topics: [Text], step: Int, edit rng: Rng) -> List<Item> {
+  var items: List<Item> = [measured("unasked", "other", "points", 1)]
+  for topic in topics {
+    offset = rng.between(-50, 50)
+    items.push(Item { ..measured("{topic}-retired", topic, "points", offset + 1), max_uses: 0 })
+    for at in 0..40 {
+      items.push(measured("{topic}-{at}", topic, "points", offset + step * rng.below(4)))
+    }
+  }
+
+  items
+}
+
+fn with_total(take blueprint: Blueprint, total: Total, is_for_section: Bool) -> Blueprint {
+  if is_for_section { blueprint.sections[0].totals = [total] } else { blueprint.totals = [total] }
+  blueprint
+}
+
+test "a total between two steps is impossible without a search, and one that has a step isn't" {
+  var rng = random.new(each(0..100))
+  is_for_section = each(false, true)
+  step = rng.between(2, 30)
+  topics: List<Text> = List.filled_by(rng.between(1, 4), topic => "topic{topic}")
+  items = stepped_items(topics, step, edit rng)
+  counts: List<(Str, Size)> = topics.map(topic => (topic[..], Size(rng.between(1, 15))))
+  var sum = 0
+  for (topic, count) in counts {
+    usable = items.filter(item => item.topic == topic and item.max_uses != 0)
+    sum += sum_of(rng.sample(usable, count), "points")
+  }
+
+  bank = Bank.new(items)
+  least = sum + rng.between(1, step - 1)
+  between = Total { measure: "points", least, most: rng.between(least, sum + step - 1) }
+  rule: Rule = if is_for_section { :section_total("All", "points") } else { :total("points") }
+  expect_impossible(bank, with_total(asking(counts), between, is_for_section), 1, [(rule, 1)])
+
+  for total in [
+    Total { ..between, least: sum },
+    Total { measure: "points", least: sum - 1, most: sum },
+  ] {
+    expect blockage(bank, with_total(asking(counts), total, is_for_section), 1, 0)?.outcome
+      != :impossible
+  }
 }

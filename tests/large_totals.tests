@@ -1,9 +1,7 @@
 // Totals on banks that are too large for backtracking alone to meet them.
 
 import variedforms { Bank, Blueprint, Form, Item, Quota, Section, Total, draw }
-import ./helpers {
-  asking, blockage, count_different, count_uses, exactly, expect_impossible, measured, ten_worth,
-}
+import ./helpers { asking, blockage, count_different, count_uses, exactly, expect_impossible }
 import ./requests { sum_of }
 
 fn exam_item(topic: Int, n: Int) -> Item {
@@ -54,7 +52,7 @@ test "twelve exams are worth the same, as hard and as long, and so is one of the
   }
 }
 
-test "they can be much harder than the bank's average, until its hard items run out" {
+test "exams can be much harder than the bank's average, until its hard items run out" {
   bank = Bank.new(exam_items())
   forms = draw(bank, exam(with_hard(exactly("hard", 35))), 12, seed: each(0..20))
   expect_exams(bank, forms, hard: 35)
@@ -84,28 +82,6 @@ test "exams that run from short questions to long ones have the items that they 
       expect section.map(item => sum_of([item], "seconds")).is_sorted()
     }
   }
-}
-
-// Twenty items are worth 2 points, and twenty are worth 4.
-fn even_bank() -> Bank {
-  Bank.new(
-    List.filled_by(40, at => measured("{at}", "maps", "points", if at < 20 { 2 } else { 4 }))
-  )
-}
-
-test "even items can't make an odd total, and the failure names it" {
-  expect_impossible(even_bank(), ten_worth(31), 1, [(:total("points"), 1)])
-}
-
-test "a total that's nearly the most there can be still gives different forms" {
-  forms = draw(even_bank(), ten_worth(38), 5, seed: each(0..50))
-  expect count_different(forms) == 5
-  expect forms.all(form => form.items.count(item => item < 20) == 1)
-}
-
-test "of the items that are worth the same, the least used are taken" {
-  uses = count_uses(even_bank(), draw(even_bank(), ten_worth(38), 20, seed: each(0..20)))
-  expect uses == List.filled(20, 1) + List.filled(20, 9)
 }
 
 test "totals at the bank's average leave the reuse nearly even" {

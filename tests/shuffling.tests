@@ -1,5 +1,5 @@
-// Every form here has the whole bank, so the search has no choice, and forms can differ only in how
-// they're shuffled.
+// How fairly sections, items and choices are shuffled. Every form here has the whole bank, so the
+// search has no choice, and forms can differ only in their shuffle.
 
 import variedforms { Bank, Blueprint, Form, Item, Key, Quota, Section, draw }
 import ./helpers { items_on }
@@ -29,7 +29,7 @@ test "over the forms of one draw, every way to shuffle is about as likely as any
   expect_every_way_evenly(shuffled(100 * ways, seed: 1))
 }
 
-test "so it is over the seeds, for the first form and for a later one" {
+test "over the seeds, every way to shuffle the first form or a later one is about as likely" {
   number = each(0, 2)
   expect_every_way_evenly(List.filled_by(100 * ways, seed => shuffled(3, seed)[number]))
 }
@@ -53,7 +53,7 @@ test "nothing about a form's shuffle follows from the form before it" {
   expect_unrelated(List.filled_by(100 * ways, at => (keys[at], keys[at + 1])))
 }
 
-test "nor from any form of the seed before it" {
+test "nothing about a form's shuffle follows from any form of the seed before it" {
   one = each(0, 1)
   other = each(0, 1)
   draws = List.filled_by(100 * ways + 1, seed => shuffled(2, seed))
