@@ -117,6 +117,14 @@ test "a group that leaves too few items is named, and not a total" {
     and blocked.rule == :never_together(first_ids(295))
 }
 
+test "a group that leaves too few items is named ahead of a total, unless counting rules that out" {
+  seed = each(0..10)
+  expect blockage(grouped_bank([0, 10, 11], 295), ten_worth(15), 1, 200, seed)?.rule
+    == :never_together(first_ids(295))
+
+  expect_impossible(grouped_bank([2, 4], 295), ten_worth(31), 1, [(:total("points"), 1)], 200, seed)
+}
+
 // Items are worth nothing or a little over `low`, so no form is worth just under that. Each request
 // has either such a total, or a group that leaves too few items.
 test "of a total and a large group, the one that's named is the one whose removal gives a form" {

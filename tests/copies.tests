@@ -1,7 +1,8 @@
 // If no limit ties one form to another, a form that has been found can be had again and again.
 
 import random { Rng }
-import variedforms { Blocked, draw }
+import variedforms { Bank, Blocked, Response, draw }
+import ./helpers { asking, ids_of, items_on }
 import ./requests { Request, random_request, roomy_request, with_random_totals }
 
 // Retired items stay so. Any other limit is removed, or is just loose enough to bar nothing.
@@ -40,4 +41,26 @@ test "a seed and a bound that give one form give any number, and otherwise fail 
   }
 
   expect found > 500 and given_up > 10
+}
+
+test "copies of a form are shuffled separately, and each has a key that fits it" {
+  var items = items_on("a", 2) + items_on("k", 1)
+  for edit item in items { item.choices = ["{item.id} 0", "{item.id} 1"] }
+  bank = Bank.new(items, never_together: [["a0", "k0"]])
+  forms = draw(bank, asking([("a", 1), ("k", 1)]), 200, seed: each(0..10), max_backtracks: 1)
+  expect forms.size == 200
+  expect Set.of(forms.map(form => ids_of(form).join(" "))) == Set<Text>.of(["a1 k0", "k0 a1"])
+
+  var choices_of_k0 = Set<List<Text>>()
+  for form in forms {
+    for question, shown in form.questions {
+      if form.key.item(question) == "k0" { choices_of_k0.add(shown.choices) }
+      for choice, text in shown.choices {
+        original = form.key.translate(Response { question, choice })
+        expect text == "{original.item} {original.choice}"
+      }
+    }
+  }
+
+  expect choices_of_k0.size == 2
 }

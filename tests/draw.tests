@@ -1,7 +1,7 @@
 // What holds of a draw whatever its rules are: the seed, and the smallest and largest requests.
 
-import variedforms { Bank, draw }
-import ./helpers { asking, blockage, expect_impossible, items_on }
+import variedforms { Bank, Item, draw }
+import ./helpers { asking, blockage, expect_impossible, items_on, spelled }
 
 test "the same seed gives the same forms, and another gives others" {
   bank = Bank.new(items_on("maps", 20))
@@ -23,6 +23,12 @@ test "the seed decides which items are drawn, and favors no set of them" {
 test "asking for nothing succeeds" {
   expect draw(Bank.new([]), asking([("maps", 1)]), 0, seed: 1).is_empty()
   expect draw(Bank.new([]), asking([]), 2, seed: 1).map(form => form.items) == [[], []]
+}
+
+test "a bundle or a group that's empty, or has one item, bars nothing" {
+  ids: [Str] = ["a", "b", "c"]
+  bank = Bank.new(ids.map(id => Item { id, topic: "maps" }), [[], ["b"]], [[], ["c"]])
+  expect spelled(draw(bank, asking([("maps", 2)]), 3, seed: each(0..10))) == ["ab", "ac", "bc"]
 }
 
 test "the largest counts and limits don't overflow" {

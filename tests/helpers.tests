@@ -79,10 +79,9 @@ pub fn blockage(
   blueprint: Blueprint,
   count: Size,
   max_backtracks: Size = 2000,
+  seed: Int = 1,
 ) -> Blocked? {
-  _ = draw(bank, blueprint, count, seed: 1, max_backtracks: max_backtracks) catch Blocked(blocked) {
-    return blocked
-  }
+  _ = draw(bank, blueprint, count, seed, max_backtracks) catch Blocked(blocked) { return blocked }
 
   none
 }
@@ -95,8 +94,9 @@ pub fn expect_impossible(
   count: Size,
   blames: [(Rule, Int)],
   max_backtracks: Size = 0,
+  seed: Int = 1,
 ) {
-  blocked = blockage(bank, blueprint, count, max_backtracks) else panic("it found forms")
+  blocked = blockage(bank, blueprint, count, max_backtracks, seed) else panic("it found forms")
   expect blocked.outcome == :impossible and blocked.rule == blames[0].0
   expect blocked.blames.map(blame => (blame.rule, blame.times)) == blames
 }

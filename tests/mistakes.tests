@@ -1,16 +1,18 @@
 // Mistakes in a blueprint, which are refused with a BlueprintError before any search.
 
-import variedforms { Bank, Blueprint, BlueprintError, Item, Order, Section, Total, draw }
-import ./helpers { asking, exactly, in_order, measured }
+import variedforms { Bank, Blueprint, BlueprintError, Item, Order, Quota, Section, Total, draw }
+import ./helpers { asking, exactly, in_order, items_on, measured, section }
 
 fn rated_bank(measure: Text) -> Bank {
   Bank.new(List.filled_by(5, at => measured("{at}", "maps", measure, at + 1)))
 }
 
-// A mistake is refused whether one form is asked for or none.
+// A mistake is refused whatever the seed, and whether one form is asked for or none.
 fn expect_refused(bank: Bank, blueprint: Blueprint, expected: BlueprintError) {
   for count in 0..2 {
-    expect draw(bank, blueprint, count, seed: 1) fails BlueprintError(error) and error == expected
+    for seed in 0..10 {
+      expect draw(bank, blueprint, count, seed) fails BlueprintError(error) and error == expected
+    }
   }
 }
 
@@ -50,4 +52,28 @@ test "an order by a measure that no item has is refused, even if nothing would b
 test "an order's measure is known if any item has it, even one that isn't asked for" {
   bank = Bank.new([Item { id: "a", topic: "maps" }, measured("b", "other", "difficulty", 0)])
   expect draw(bank, in_order(:lowest_first("difficulty"), 1), 1, seed: 1)[0].items == [0]
+}
+
+test "a topic is counted twice even if one of the counts is 0" {
+  sections = [section("a", 2), Section { name: "Other", quotas: [Quota { topic: "a", count: 0 }] }]
+  expect_refused(Bank.new(items_on("a", 2)), Blueprint { sections }, :duplicate_topic("a"))
+}
+
+test "of several mistakes, a section's name is refused first, then a bundle, a total and an order" {
+  items = items_on("a", 1) + items_on("b", 1)
+  bundled = Bank.new(items, [["a0", "b0"]])
+  var blueprint = Blueprint {
+    sections: [
+      Section { ..section("a", 1), name: "S", order: :lowest_first("typo") },
+      Section { ..section("b", 1), name: "S" },
+    ],
+    totals: [Total { measure: "points" }],
+  }
+
+  expect_refused(bundled, blueprint, :duplicate_section("S"))
+  blueprint.sections[1].name = "T"
+  expect_refused(bundled, blueprint, :bundle_spans_sections(["a0", "b0"]))
+  expect_refused(Bank.new(items), blueprint, :total_without_ends("points"))
+  blueprint.totals.clear()
+  expect_refused(Bank.new(items), blueprint, :unknown_measure("typo"))
 }

@@ -108,6 +108,20 @@ test "a bundle keeps its own order, and goes by its items' average" {
   expect orders_seen(bank, in_order(hard_first, 4), seed: 1) == ["dabc"]
 }
 
+test "a passage that isn't rated pulls its bundle's average towards 0" {
+  var items: List<Item> = [
+    Item { id: "p", topic: "maps" },
+    measured("q", "maps", "difficulty", 5),
+    measured("r", "maps", "difficulty", 3),
+    measured("s", "maps", "difficulty", 4),
+  ]
+
+  seed = each(0..10)
+  expect orders_seen(Bank.new(items, [["p", "q"]]), in_order(easy_first, 4), seed) == ["pqrs"]
+  items[0].measures["difficulty"] = 5
+  expect orders_seen(Bank.new(items, [["p", "q"]]), in_order(easy_first, 4), seed) == ["rspq"]
+}
+
 test "an average isn't rounded, so a bundle that can be wholly in order is" {
   low = each(1, -2, 999_999_999, -1_000_000_000)
   bank = Bank.new(rated([low, low + 1, low, low + 1]), [["a", "b"]])

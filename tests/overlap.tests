@@ -1,7 +1,7 @@
 // The limit on the items that two forms share (max_shared).
 
-import variedforms { Bank, Item, draw }
-import ./helpers { asking, blockage, expect_impossible, items_on }
+import variedforms { Bank, Blocked, Item, draw }
+import ./helpers { asking, blockage, count_different, expect_impossible, items_on }
 
 const topics: [Str] = ["a", "b", "c", "d", "e"]
 
@@ -9,6 +9,17 @@ test "one form more than the limit on overlap allows is impossible" {
   bank = Bank.new(items_on("maps", 7))
   expect blockage(bank, asking([("maps", 3)], max_shared: 1), 7) is none
   expect_impossible(bank, asking([("maps", 3)], max_shared: 1), 8, [(:max_shared, 1)])
+}
+
+test "a limit on overlap of one less than a form's length turns a repeat into a failure" {
+  bank = Bank.new(items_on("maps", 4))
+  seed = each(0..10)
+  no_repeats = asking([("maps", 2)], max_shared: 1)
+  expect count_different(draw(bank, no_repeats, 6, seed)) == 6
+  expect draw(bank, no_repeats, 7, seed) fails Blocked { rule: :max_shared, .. }
+
+  forms = draw(bank, asking([("maps", 2)], max_shared: 2), 7, seed)
+  expect forms.size == 7 and count_different(forms) == 6
 }
 
 test "every two of 7 forms share exactly one item, and so do every two of 13" {
