@@ -154,6 +154,8 @@ internal fn Bank.has_measure(self, measure: Str) -> Bool {
   @items.any(item => item.measures.has(measure))
 }
 
+internal fn Bank.ids_of(self, items: [Size]) -> List<Text> { items.map(item => @items[item].id) }
+
 // Pinning one item of a bundle pins all of it.
 pub fn Bank.pin_of(self, bundle: [Size]) -> Pin {
   pinned = bundle.first_where(at => @items[at].pin != :free) else return :free

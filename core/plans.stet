@@ -3,6 +3,7 @@
 import ./banks { Bank }
 import ./blame { Rule }
 import ./blueprints { Blueprint, BlueprintError }
+import ./mistakes { check_blueprint }
 import ./totals { Budget, Cost, add_totals }
 
 // Topics, units, rules and budgets refer to each other by their positions in these lists.
@@ -46,7 +47,9 @@ pub data Limit { max_uses: Size, rule: Size }
 // The topic that stands for all those that the blueprint leaves out. Its count is 0.
 const unasked = 0
 
+// Nothing in a plan depends on the sections' orders, so they can't change which items are drawn.
 pub fn Plan.new(bank: Bank, blueprint: Blueprint) -> Plan fails BlueprintError {
+  check_blueprint(bank, blueprint)
   var plan = Plan {
     topics: [Topic { count: 0, section: 0, rule: max_uses_rule }],
     units: [],
@@ -69,32 +72,21 @@ pub fn Plan.new(bank: Bank, blueprint: Blueprint) -> Plan fails BlueprintError {
   }
 
   for group in bank.never_together {
-    rule = plan.add_rule(:never_together(ids_of(bank, group)))
+    rule = plan.add_rule(:never_together(bank.ids_of(group)))
     for item in group { facts[item].groups.push(rule) }
   }
 
   for bundle in bank.bundles {
-    plan.add_unit(bank, facts, bundle, plan.add_rule(:bundle(ids_of(bank, bundle))))
+    plan.add_unit(facts, bundle, plan.add_rule(:bundle(bank.ids_of(bundle))))
     for item in bundle { facts[item].is_bundled = true }
   }
 
   for item, fact in facts {
-    if not fact.is_bundled {
-      plan.add_unit(bank, facts, [item], plan.topics[fact.topic].rule)
-    }
+    if not fact.is_bundled { plan.add_unit(facts, [item], plan.topics[fact.topic].rule) }
   }
 
   add_totals(edit plan, bank, blueprint, facts.map(fact => fact.topic))
-  check_orders(bank, blueprint)
   plan
-}
-
-// Nothing else in a plan depends on the orders, so they can't change which items are drawn.
-fn check_orders(bank: Bank, blueprint: Blueprint) fails BlueprintError {
-  for section in blueprint.sections {
-    order = section.order else continue
-    if not bank.has_measure(order.measure()) { fail :unknown_measure(order.measure()) }
-  }
 }
 
 type ItemFacts {
@@ -111,13 +103,10 @@ pub fn Plan.add_rule(edit self, take rule: Rule) -> Size {
 }
 
 // Returns each topic's position, by its name.
-fn Plan.add_topics(edit self, blueprint: Blueprint) -> Map<Text, Size> fails BlueprintError {
-  var numbers = Map<Text, Size>(), names = Set<Text>()
+fn Plan.add_topics(edit self, blueprint: Blueprint) -> Map<Text, Size> {
+  var numbers = Map<Text, Size>()
   for number, section in blueprint.sections {
-    if names.has(section.name) { fail :duplicate_section(section.name) }
-    names.add(section.name)
     for quota in section.quotas {
-      if numbers.has(quota.topic) { fail :duplicate_topic(quota.topic) }
       numbers[quota.topic] = @topics.size
       rule = @add_rule(:quota(quota.topic))
       @topics.push(Topic { count: quota.count, section: number, rule })
@@ -127,9 +116,9 @@ fn Plan.add_topics(edit self, blueprint: Blueprint) -> Map<Text, Size> fails Blu
   numbers
 }
 
-// Adds nothing if the blueprint asks for none of the items' topics.
-fn Plan.add_unit(edit self, bank: Bank, facts: [ItemFacts], items: [Size], fit_rule: Size)
-    fails BlueprintError {
+// Adds nothing if the blueprint asks for none of the items' topics. Those that it does ask for are
+// all in one section.
+fn Plan.add_unit(edit self, facts: [ItemFacts], items: [Size], fit_rule: Size) {
   var amounts = List<Amount>()
   for item in items {
     topic = facts[item].topic
@@ -142,10 +131,6 @@ fn Plan.add_unit(edit self, bank: Bank, facts: [ItemFacts], items: [Size], fit_r
 
   asked = amounts.map(amount => amount.topic).filter(topic => @topics[topic].count > 0)
   section = @topics[asked.first() else return].section
-  if asked.any(topic => @topics[topic].section != section) {
-    fail :bundle_spans_sections(ids_of(bank, items))
-  }
-
   for topic in asked { @topics[topic].pool.push(@units.size) }
   groups = items.flat_map(item => facts[item].groups)
   limit = @limit_on(facts, items, amounts, fit_rule)
@@ -192,5 +177,3 @@ pub fn Unit.amount_of(self, topic: Size) -> Size {
 pub fn Unit.uses_left(self, used: Size, form_count: Size) -> Size {
   if @limit is some(limit) { min(limit.max_uses - used, form_count) } else { form_count }
 }
-
-fn ids_of(bank: Bank, items: [Size]) -> List<Text> { items.map(item => bank.items[item].id) }

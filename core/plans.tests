@@ -27,20 +27,11 @@ test "a bundle is one unit, with all of its items' topics, groups and limits" {
   expect plan.units[1].limit?.max_uses == 9
 }
 
-test "a section or a topic can't be given twice" {
-  bank = Bank.new(items)
-  first = Section { name: "A", quotas: [maps] }
-  same_name = Blueprint { sections: [first, Section { name: "A", quotas: [coins] }] }
-  same_topic = Blueprint { sections: [first, Section { name: "B", quotas: [maps] }] }
-  expect Plan.new(bank, same_name) fails :duplicate_section("A")
-  expect Plan.new(bank, same_topic) fails :duplicate_topic("maps")
-}
+test "a bundle is still a unit if another section counts 0 of one of its topics" {
+  sections = [
+    Section { name: "A", quotas: [maps] },
+    Section { name: "B", quotas: [Quota { ..coins, count: 0 }] },
+  ]
 
-test "a bundle can't be asked for by two sections" {
-  bank = Bank.new(items, [["m1", "c1"]])
-  var sections = [Section { name: "A", quotas: [maps] }, Section { name: "B", quotas: [coins] }]
-  expect Plan.new(bank, Blueprint { sections }) fails :bundle_spans_sections(["m1", "c1"])
-
-  sections[1].quotas[0].count = 0
-  expect Plan.new(bank, Blueprint { sections }).units.size == 3
+  expect Plan.new(Bank.new(items, [["m1", "c1"]]), Blueprint { sections }).units.size == 3
 }

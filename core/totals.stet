@@ -7,7 +7,7 @@
 
 import ./banks { Bank }
 import ./blame { Rule }
-import ./blueprints { Blueprint, BlueprintError, Total }
+import ./blueprints { Blueprint, Total }
 import ./plans { Plan }
 import ./steps { Steps, steps_of }
 
@@ -35,36 +35,19 @@ pub data Lot { unit: Size, count: Size, cost: F64 }
 pub data Cost { budget: Size, amount: Int }
 
 // The plan has to have its units already. `topic_of` gives each item's topic.
-pub fn add_totals(edit plan: Plan, bank: Bank, blueprint: Blueprint, topic_of: [Size])
-    fails BlueprintError {
+pub fn add_totals(edit plan: Plan, bank: Bank, blueprint: Blueprint, topic_of: [Size]) {
   plan.costs.grow_to(plan.units.size, [])
   topics = List<Size>.filled_by(plan.topics.size, topic => topic)
   asked = topics.filter(topic => not plan.topics[topic].pool.is_empty())
-  check_totals(bank, blueprint.totals)
   for total in blueprint.totals {
     add_total(edit plan, bank, topic_of, total, :total(total.measure), asked)
   }
 
   for number, section in blueprint.sections {
-    check_totals(bank, section.totals)
     for total in section.totals {
       own = asked.filter(topic => plan.topics[topic].section == number)
       add_total(edit plan, bank, topic_of, total, :section_total(section.name, total.measure), own)
     }
-  }
-}
-
-fn check_totals(bank: Bank, totals: [Total]) fails BlueprintError {
-  var seen = Set<Text>()
-  for total in totals {
-    measure = total.measure
-    if total.least is none and total.most is none { fail :total_without_ends(measure) }
-    if total.least is some(least) and total.most is some(most) and least > most {
-      fail :least_above_most(measure)
-    }
-
-    if not bank.has_measure(measure) { fail :unknown_measure(measure) }
-    if not seen.put(measure) { fail :duplicate_total(measure) }
   }
 }
 
