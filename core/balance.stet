@@ -51,7 +51,8 @@ pub fn balance(edit draft: Draft, plan: Plan, prices: [Int], edit rng: Rng) {
   rng.shuffle(edit candidates)
   candidates.sort_by_int(unit => prices[unit])
 
-  // A penalty grows with the square of a miss, and that can be about a step for each unit.
+  // A penalty grows with the square of a miss, and that can be about a budget's spread for each
+  // unit.
   form = draft.open_form()
   price_range = prices[candidates[candidates.size - 1]] - prices[candidates[0]]
   scale = F64(4 * form.size) / F64(price_range + 1)

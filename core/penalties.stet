@@ -24,12 +24,12 @@ pub type Penalties {
   pub readonly sum: F64 = 0.0,
 }
 
-// A clash, or to be over by a typical step, starts with a penalty of 1.
+// A clash, or to be over by a budget's spread, starts with a penalty of 1.
 pub fn Penalties.new(draft: Draft, plan: Plan) -> Penalties {
   clashes: Clashes? = if draft.allows_enemies { Clashes.new(plan) } else { none }
   var penalties = Penalties { budgets: [], rations: [], clashes }
   for budget in plan.budgets {
-    weight = 1.0 / F64(budget.step).powi(2)
+    weight = 1.0 / F64(budget.spread).powi(2)
     ration = ration_for(draft, plan, budget)
     penalties.budgets.push(Gauge { excess: -F64(budget.limit), weight })
     penalties.rations.push(ration.map(each => (each, Gauge { excess: -each.limit, weight })))

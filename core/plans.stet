@@ -2,9 +2,10 @@
 
 import ./banks { Bank }
 import ./blame { Rule }
-import ./blueprints { Blueprint, BlueprintError }
+import ./blueprints { Blueprint, BlueprintError, Total }
+import ./budgets { Budget, Cost, budgets_for }
 import ./mistakes { check_blueprint }
-import ./totals { Budget, Cost, add_totals }
+import ./stocks { Stock, StockItem, is_between_steps }
 
 // Topics, units, rules and budgets refer to each other by their positions in these lists.
 pub data Plan {
@@ -16,6 +17,8 @@ pub data Plan {
   // For each unit, what it takes from each budget that covers its section. It isn't part of
   // Unit, since a larger Unit would slow down requests that have no totals.
   costs: List<List<Cost>> = [],
+  // The rules of the totals that no form can meet, since the steps of their measures skip them.
+  skipped_totals: List<Size> = [],
 }
 
 // The positions of the two rules that every plan has.
@@ -85,7 +88,7 @@ pub fn Plan.new(bank: Bank, blueprint: Blueprint) -> Plan fails BlueprintError {
     if not fact.is_bundled { plan.add_unit(facts, [item], plan.topics[fact.topic].rule) }
   }
 
-  add_totals(edit plan, bank, blueprint, facts.map(fact => fact.topic))
+  plan.add_totals(bank, facts, blueprint)
   plan
 }
 
@@ -97,7 +100,7 @@ type ItemFacts {
   is_bundled: Bool = false,
 }
 
-pub fn Plan.add_rule(edit self, take rule: Rule) -> Size {
+fn Plan.add_rule(edit self, take rule: Rule) -> Size {
   @rules.push(rule)
   @rules.size - 1
 }
@@ -157,6 +160,60 @@ fn Plan.limit_on(
   }
 
   limits.min_by(each => each.max_uses)
+}
+
+// The plan has to have its units already.
+fn Plan.add_totals(edit self, bank: Bank, facts: [ItemFacts], blueprint: Blueprint) {
+  @costs.grow_to(@units.size, [])
+  topics = List<Size>.filled_by(@topics.size, topic => topic)
+  asked = topics.filter(topic => not @topics[topic].pool.is_empty())
+  for total in blueprint.totals { @add_total(bank, facts, total, :total(total.measure), asked) }
+  for number, section in blueprint.sections {
+    for total in section.totals {
+      own = asked.filter(topic => @topics[topic].section == number)
+      @add_total(bank, facts, total, :section_total(section.name, total.measure), own)
+    }
+  }
+}
+
+fn Plan.add_total(
+  edit self,
+  bank: Bank,
+  facts: [ItemFacts],
+  total: Total,
+  take name: Rule,
+  topics: [Size],
+) {
+  rule = @add_rule(name)
+  stocks = topics.map(topic => @stock_of(bank, facts, topic, total.measure))
+  if is_between_steps(total, stocks) { @skipped_totals.push(rule) }
+  for budget in take budgets_for(total, rule, stocks) { @add_budget(budget) }
+}
+
+fn Plan.stock_of(self, bank: Bank, facts: [ItemFacts], topic: Size, measure: Str) -> Stock {
+  var items = List<StockItem>()
+  for unit in @topics[topic].pool {
+    is_usable = @units[unit].uses_left(0, 1) > 0
+    for item in @units[unit].items {
+      value = bank.items[item].measures.get(measure) else 0
+      if facts[item].topic == topic { items.push(StockItem { unit, value, is_usable }) }
+    }
+  }
+
+  Stock { topic, count: @topics[topic].count, items }
+}
+
+fn Plan.add_budget(edit self, take budget: Budget) {
+  number = @budgets.size
+  for list in budget.price_lists {
+    for offer in list.offers {
+      edit costs = @costs[offer.unit]
+      if costs.last()?.budget != number { costs.push(Cost { budget: number, amount: 0 }) }
+      costs[costs.size - 1].amount += offer.cost
+    }
+  }
+
+  @budgets.push(budget)
 }
 
 pub fn Plan.has_totals(self) -> Bool { not @budgets.is_empty() }

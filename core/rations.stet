@@ -5,9 +5,9 @@
 // run out, each form may use up an even share of those savings, and of half of what the budget has
 // to spare. That's only a guide for balancing, and rules nothing out.
 
+import ./budgets { Budget }
 import ./drafts { Draft }
 import ./plans { Plan }
-import ./totals { Budget }
 
 // There's a margin for each topic.
 pub data Ration { margins: List<F64>, limit: F64 }

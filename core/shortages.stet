@@ -1,8 +1,9 @@
 // Counting arguments that show a request to be impossible, where a search could take forever to.
 
+import ./budgets { Budget }
 import ./fills { can_fill }
 import ./plans { Plan, max_shared_rule }
-import ./totals { Budget, least_cost }
+import ./reach { least_cost }
 
 // Returns the rules that leave too few items, or an empty list if counting alone shows nothing
 // wrong. A rule is listed once for each time that it's to be blamed.
@@ -24,7 +25,7 @@ pub fn find_shortage(plan: Plan, form_count: Size) -> List<Size> {
   if not rules.is_empty() { return rules }
 
   for budget in plan.budgets {
-    if budget.is_between_steps or is_out_of_reach(plan, budget, form_count) {
+    if plan.skipped_totals.has(budget.rule) or is_out_of_reach(plan, budget, form_count) {
       rules.push_unique(budget.rule)
     }
   }
