@@ -22,11 +22,12 @@ pub data Plan {
 }
 
 // The positions of the two rules that every plan has.
-pub const max_uses_rule = 0
+const max_uses_rule = 0
 pub const max_shared_rule = 1
 
-// `pool` lists the units that have an item of this topic.
-pub data Topic { count: Size, section: Size, rule: Size, pool: List<Size> = [] }
+// `pool` lists the units that have an item of this topic. `rule` is its count, and is none only for
+// the unasked topic, since the user gave no count for that.
+pub data Topic { count: Size, section: Size, rule: Size?, pool: List<Size> = [] }
 
 // What the search takes or leaves as a whole: a bundle, or an item that isn't in one.
 pub data Unit {
@@ -54,7 +55,7 @@ const unasked = 0
 pub fn Plan.new(bank: Bank, blueprint: Blueprint) -> Plan fails BlueprintError {
   check_blueprint(bank, blueprint)
   var plan = Plan {
-    topics: [Topic { count: 0, section: 0, rule: max_uses_rule }],
+    topics: [Topic { count: 0, section: 0, rule: none }],
     units: [],
     rules: [:max_uses, :max_shared],
     max_shared: blueprint.max_shared,
@@ -85,7 +86,9 @@ pub fn Plan.new(bank: Bank, blueprint: Blueprint) -> Plan fails BlueprintError {
   }
 
   for item, fact in facts {
-    if not fact.is_bundled { plan.add_unit(facts, [item], plan.topics[fact.topic].rule) }
+    if not fact.is_bundled and plan.topics[fact.topic].rule is some(rule) {
+      plan.add_unit(facts, [item], rule)
+    }
   }
 
   plan.add_totals(bank, facts, blueprint)

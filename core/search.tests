@@ -116,7 +116,8 @@ fn Search.scene(self, request: Request, plan: Plan) -> Scene {
 
 fn Search.expected_blame(self, request: Request, plan: Plan) -> List<Rule> {
   (_, stuck) = @turn else panic("a dead end has a topic")
-  :quota(topic) = plan.rules[plan.topics[stuck].rule] else panic("a topic's rule is its count")
+  count_rule = plan.topics[stuck].rule else panic("a dead end's topic is asked for")
+  :quota(topic) = plan.rules[count_rule] else panic("a topic's rule is its count")
   scene = @scene(request, plan)
   var rules = List<Rule>(), within_reach = copy scene.open
   for unit in 0..plan.units.size {

@@ -48,9 +48,10 @@ fn is_out_of_reach(plan: Plan, budget: Budget, form_count: Size) -> Bool {
 fn find_unmet_counts(plan: Plan) -> List<Size> {
   var counts = List<Size>(), retired = Set<Size>()
   for number, topic in plan.topics {
+    rule = topic.rule else continue
     remaining = topic.pool.filter(unit => plan.units[unit].retired.is_empty())
     if not can_fill(remaining.map(unit => plan.units[unit].amount_of(number)), topic.count) {
-      counts.push(topic.rule)
+      counts.push(rule)
       for unit in topic.pool { retired.extend(plan.units[unit].retired) }
     }
   }
