@@ -82,29 +82,38 @@ fn taken_units(decisions: [Decision]) -> List<Size> {
 // The number of earlier and finished forms that have the unit.
 pub fn Draft.uses(self, unit: Size) -> Size { @use_counts[unit] }
 
-// Returns a rule that bars an undecided unit from the open form, if any does.
+// Returns a rule that bars an undecided unit from the open form, if any does. Of several, the one
+// to blame is the first of these:
+// 1. The unit doesn't fit what the form still needs.
+// 2. A limit on reuse or overlap, unless the unit has an enemy on the form.
+// 3. A total. A large group bars most units from any form, and mustn't get a hopeless total's
+//    blame.
+// 4. A never_together group.
 pub fn Draft.obstacle(self, plan: Plan, number: Size) -> Size? {
   unit = plan.units[number]
   if unit.amounts.any(amount => amount.count > @needs[amount.topic]) { return unit.fit_rule }
 
-  // A large group bars most units from any form, and mustn't get a hopeless total's blame for that.
-  if not @allows_enemies
-      and unit.groups.first_where(each => @group_counts[each] > 0) is some(group) {
-    return @barring_total(plan, number) else group
-  }
+  group = @barring_group(plan, number)
+  if group is none and @barring_limit(plan, number) is some(limit) { return limit }
+  @barring_total(plan, number) else group
+}
 
+fn Draft.barring_group(self, plan: Plan, unit: Size) -> Size? {
+  if @allows_enemies { return none }
+  plan.units[unit].groups.first_where(group => @group_counts[group] > 0)
+}
+
+// A limit on reuse comes before the one on overlap.
+fn Draft.barring_limit(self, plan: Plan, number: Size) -> Size? {
+  unit = plan.units[number]
   if unit.limit is some(limit) and @is_scarce(plan, number) {
     starves_later_forms = unit.amounts.any(amount => amount.count > @spare[amount.topic])
     if @uses(number) >= limit.max_uses or starves_later_forms { return limit.rule }
   }
 
-  if plan.max_shared is some(max_shared) {
-    if @holders[number].any(form => @shared[form] + unit.items.size > max_shared) {
-      return max_shared_rule
-    }
-  }
-
-  @barring_total(plan, number)
+  max_shared = try plan.max_shared
+  shares_too_much = @holders[number].any(form => @shared[form] + unit.items.size > max_shared)
+  if shares_too_much { max_shared_rule } else { none }
 }
 
 // Returns a total that the unit would put out of reach. A form's last place is usually barred by
