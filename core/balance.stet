@@ -1,4 +1,4 @@
-// Brings a full form within its totals, and rids it of any enemies that the draft has allowed, by
+// Brings a full form within its totals, and rids it of any enemies that the draft has put off, by
 // swapping some of its units for others.
 //
 // Each unit has a price, which is how much it has been used, and each clash or overspent budget has
@@ -41,7 +41,7 @@ type Balance {
   has_changed: Bool = false,
 }
 
-// The draft's open form has to be full, and either rough or allowing enemies. It stays so.
+// The draft's open form has to be full, with some rule put off. It stays so.
 pub fn balance(edit draft: Draft, plan: Plan, prices: [Int], edit rng: Rng) {
   penalties = Penalties.new(draft, plan)
   if penalties.sum == 0.0 { return }

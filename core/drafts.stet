@@ -6,6 +6,19 @@ import ./shortages { spare_uses }
 // A unit that was put on a form, or that was tried there and is now ruled out.
 type Decision { unit: Size, is_taken: Bool }
 
+// Which rules the open form puts off until it's full. Those bar nothing for now. A full form is
+// balanced to meet them, and then `tighten` moves it on to a later stage.
+pub type Stage =
+  // It puts off never_together, and any totals too.
+  | enemies_put_off
+  | totals_put_off
+  | strict
+
+// Backtracking would seldom hit a total, so those are always put off at first.
+fn usual_stage(plan: Plan) -> Stage {
+  if plan.has_totals() { :totals_put_off } else { :strict }
+}
+
 // There are some finished forms, and one open form that's being filled.
 pub type Draft {
   // The number of forms that are wanted.
@@ -16,7 +29,8 @@ pub type Draft {
   finished: List<List<Decision>>,
   // For each unit, the finished forms that have it.
   holders: List<List<Size>>,
-  // For each rule that's a total, how many forms have been outside it when they were settled.
+  // For each rule that's a total, how many forms have been outside it when they were first held to
+  // it.
   misses: List<Size>,
   // The remaining fields describe the open form.
   decisions: List<Decision>,
@@ -33,12 +47,7 @@ pub type Draft {
   spare: List<i128>,
   // For each budget, how much of it is left.
   funds: List<i128>,
-  // A form with totals starts out rough, which means that they bar nothing from it. Once it's full,
-  // it can be balanced, and then has to be settled.
-  pub readonly is_rough: Bool,
-  // Whether never_together bars nothing from the form for now. Once it's full, it can be balanced,
-  // and then its enemies have to be parted.
-  pub readonly allows_enemies: Bool = false,
+  pub readonly stage: Stage,
 }
 
 pub fn Draft.new(plan: Plan, form_count: Size, take earlier_uses: List<Size>? = none) -> Draft {
@@ -55,7 +64,7 @@ pub fn Draft.new(plan: Plan, form_count: Size, take earlier_uses: List<Size>? = 
     shared: [],
     spare: [],
     funds: plan.budgets.map(budget => budget.limit),
-    is_rough: plan.has_totals(),
+    stage: usual_stage(plan),
   }
 
   draft.count_spare(plan)
@@ -99,7 +108,7 @@ pub fn Draft.obstacle(self, plan: Plan, number: Size) -> Size? {
 }
 
 fn Draft.barring_group(self, plan: Plan, unit: Size) -> Size? {
-  if @allows_enemies { return none }
+  if @stage == :enemies_put_off { return none }
   plan.units[unit].groups.first_where(group => @group_counts[group] > 0)
 }
 
@@ -119,7 +128,7 @@ fn Draft.barring_limit(self, plan: Plan, number: Size) -> Size? {
 // Returns a total that the unit would put out of reach. A form's last place is usually barred by
 // every exact total, so of several, this picks the one that balancing has missed most often.
 fn Draft.barring_total(self, plan: Plan, unit: Size) -> Size? {
-  if @is_rough or not plan.has_totals() { return none }
+  if @stage != :strict or not plan.has_totals() { return none }
 
   var found: Size? = none
   for cost in plan.costs[unit] {
@@ -193,22 +202,26 @@ pub fn Draft.has_enemy(self, plan: Plan, unit: Size) -> Bool {
 }
 
 // The open form has to be empty.
-pub fn Draft.allow_enemies(edit self) { @allows_enemies = true }
+pub fn Draft.put_off_enemies(edit self) { @stage = :enemies_put_off }
 
-// Holds the form to never_together again. It loses each unit that's an enemy of one before it.
-pub fn Draft.part_enemies(edit self, plan: Plan) {
-  @allows_enemies = false
-  @refill(plan)
-}
+// Moves a full form on to its next stage. It loses the units that are barred there, such as each
+// one that's an enemy of one before it.
+pub fn Draft.tighten(edit self, plan: Plan) {
+  match @stage {
+    :enemies_put_off => {
+      @stage = usual_stage(plan)
+      @refill(plan)
+    }
+    :totals_put_off => {
+      @stage = :strict
+      for budget, left in @funds {
+        if left < 0 { @misses[plan.budgets[budget].rule] += 1 }
+      }
 
-// Holds a rough form to its totals from now on. It loses any units that they bar.
-pub fn Draft.settle(edit self, plan: Plan) {
-  @is_rough = false
-  for budget, left in @funds {
-    if left < 0 { @misses[plan.budgets[budget].rule] += 1 }
+      if @funds.any(left => left < 0) { @refill(plan) }
+    }
+    :strict => {}
   }
-
-  if @funds.any(left => left < 0) { @refill(plan) }
 }
 
 // Empties the open form, and puts back each of its units that has no obstacle. Nothing is ruled out
@@ -224,7 +237,7 @@ pub fn Draft.refill(edit self, plan: Plan) {
 // Moves on from a form that needs nothing more to an empty one.
 pub fn Draft.finish_form(edit self, plan: Plan) {
   decisions = copy @decisions
-  @clear_form(plan)
+  @begin_form(plan)
   for decision in decisions {
     if decision.is_taken {
       @holders[decision.unit].push(@finished.size)
@@ -234,7 +247,6 @@ pub fn Draft.finish_form(edit self, plan: Plan) {
 
   @finished.push(decisions)
   @shared.push(0)
-  @is_rough = plan.has_totals()
   @count_spare(plan)
 }
 
@@ -257,9 +269,7 @@ pub fn Draft.backtrack(edit self, plan: Plan) -> Bool {
 // so a search that does this still can't overlook an answer.
 pub fn Draft.discard_forms(edit self, plan: Plan, count: Size) {
   for _ in 0..min(count, @finished.size) { _ = @reopen_form(plan) }
-  @clear_form(plan)
-  @is_rough = plan.has_totals()
-  @allows_enemies = false
+  @begin_form(plan)
 }
 
 // Drops the open form, and opens the last finished one again. Returns false if there's none.
@@ -267,8 +277,7 @@ fn Draft.reopen_form(edit self, plan: Plan) -> Bool {
   @clear_form(plan)
   decisions = @finished.pop() else return false
   _ = @shared.pop()
-  @is_rough = false
-  @allows_enemies = false
+  @stage = :strict
   for decision in decisions {
     if decision.is_taken {
       _ = @holders[decision.unit].pop()
@@ -279,6 +288,11 @@ fn Draft.reopen_form(edit self, plan: Plan) -> Bool {
   @count_spare(plan)
   for decision in decisions { @decide(plan, decision) }
   true
+}
+
+fn Draft.begin_form(edit self, plan: Plan) {
+  @clear_form(plan)
+  @stage = usual_stage(plan)
 }
 
 fn Draft.clear_form(edit self, plan: Plan) {

@@ -67,15 +67,15 @@ test "an exchange that a rule forbids changes nothing" {
   expect draft.open_form() == [1, 3] and draft.is_decided == [false, true, false, true, false]
 }
 
-test "a form that allows enemies keeps the first of them once they're parted" {
+test "a form that puts off its enemies keeps the first of them once it's tightened" {
   plan = sample_plan()
   var draft = Draft.new(plan, 4)
-  draft.allow_enemies()
+  draft.put_off_enemies()
   draft.add(plan, 2)
   expect draft.barred_by(plan, 1) is none and not draft.has_enemy(plan, 2)
   draft.add(plan, 1)
   expect draft.has_enemy(plan, 1) and draft.has_enemy(plan, 2)
 
-  draft.part_enemies(plan)
+  draft.tighten(plan)
   expect draft.open_form() == [2] and draft.barred_by(plan, 1) == :never_together(["2", "3"])
 }

@@ -26,7 +26,7 @@ pub type Penalties {
 
 // A clash, or to be over by a budget's spread, starts with a penalty of 1.
 pub fn Penalties.new(draft: Draft, plan: Plan) -> Penalties {
-  clashes: Clashes? = if draft.allows_enemies { Clashes.new(plan) } else { none }
+  clashes: Clashes? = if draft.stage == :enemies_put_off { Clashes.new(plan) } else { none }
   var penalties = Penalties { budgets: [], rations: [], clashes }
   for budget in plan.budgets {
     weight = 1.0 / F64(budget.spread).powi(2)

@@ -14,17 +14,13 @@ import ./plans { Plan }
 import ./retries { Retries }
 import ./setbacks { Setbacks }
 import ./shortages { find_shortage, least_share_rate }
+import ./waits { EnemyWait }
 
 // Taking the least used units spreads the forms over the whole bank, which suits a limit on reuse.
 // But it makes rounds of forms that share nothing, so forms in different rounds have to share more.
 // Aiming for the same overlap in every pair suits a tight limit on that, but uses the bank
 // unevenly.
 type Strategy = least_used | even_overlap
-
-// An attempt that allows enemies costs several plain ones. So it waits for this many dead ends, or
-// for the shorter number if the last form needed one too. The wait grows each time that it fails.
-const long_wait = 64
-const short_wait = 8
 
 pub type Search {
   pub draft: Draft,
@@ -37,10 +33,7 @@ pub type Search {
   blames: List<Int>,
   // For each topic, how often it couldn't be filled.
   dead_ends: List<Int>,
-  // The dead ends since a form was last filled, and how many of them it takes for the next attempt
-  // to allow enemies.
-  stuck_for: Int = 0,
-  enemies_after: Int = long_wait,
+  enemy_wait: EnemyWait = EnemyWait.new(),
   pub setbacks: Setbacks,
   // The order in which a form's topics are filled.
   topic_order: List<Size>,
@@ -164,27 +157,23 @@ pub fn Search.advance(edit self, plan: Plan, edit rng: Rng) -> Bool {
   true
 }
 
-// Adds units until the open form needs no more, or returns false at a dead end.
+// Adds units until the open form is full and meets every rule, or returns false at a dead end. Each
+// stage can take some units off again, so the form is filled once for each.
 pub fn Search.fill_form(edit self, plan: Plan, edit rng: Rng) -> Bool {
   claim if result { @blames == old @blames } else { has_blamed_barred(old @blames, self, plan) }
 
-  if not @fill_topics(plan, edit rng) { return false }
-  had_enemies = @draft.allows_enemies
-  if had_enemies {
+  had_put_off_enemies = @draft.stage == :enemies_put_off
+  while @fill_topics(plan, edit rng) {
+    if @draft.stage == :strict {
+      @enemy_wait.note_filled(had_put_off_enemies)
+      return true
+    }
+
     @balance_form(plan, edit rng)
-    @draft.part_enemies(plan)
-    if not @fill_topics(plan, edit rng) { return false }
+    @draft.tighten(plan)
   }
 
-  if @draft.is_rough {
-    @balance_form(plan, edit rng)
-    @draft.settle(plan)
-    if not @fill_topics(plan, edit rng) { return false }
-  }
-
-  @stuck_for = 0
-  @enemies_after = if had_enemies { short_wait } else { long_wait }
-  true
+  false
 }
 
 fn Search.balance_form(edit self, plan: Plan, edit rng: Rng) {
@@ -229,9 +218,9 @@ pub fn Search.reshuffle(edit self, plan: Plan, jitter: Size) {
 
 fn Search.begin_attempt(edit self, plan: Plan) {
   @turn = none
-  if @stuck_for >= @enemies_after and plan.has_enemies() {
-    @enemies_after = @stuck_for + short_wait + @stuck_for / 8
-    @draft.allow_enemies()
+  if @enemy_wait.is_over() and plan.has_enemies() {
+    @enemy_wait.renew()
+    @draft.put_off_enemies()
   }
 }
 
@@ -310,7 +299,7 @@ fn Search.next_unit(edit self, plan: Plan, topic: Size) -> Size? {
 
   if supply < need {
     @dead_ends[topic] += 1
-    @stuck_for += 1
+    @enemy_wait.note_dead_end()
     add_blame(edit @blames, obstacles)
     return none
   }

@@ -111,7 +111,7 @@ fn Request.ids_in(self, plan: Plan, units: [Size]) -> List<Text> {
 fn Search.scene(self, request: Request, plan: Plan) -> Scene {
   finished = @draft.forms().map(units => request.ids_in(plan, units))
   open = request.ids_in(plan, @draft.open_form())
-  Scene { finished, open, allows_enemies: @draft.allows_enemies }
+  Scene { finished, open, allows_enemies: @draft.stage == :enemies_put_off }
 }
 
 fn Search.expected_blame(self, request: Request, plan: Plan) -> List<Rule> {
@@ -124,7 +124,7 @@ fn Search.expected_blame(self, request: Request, plan: Plan) -> List<Rule> {
     bundle = request.ids_in(plan, [unit])
     if @draft.is_decided[unit] or bundle.all(id => request.item(id).topic != topic) { continue }
     totals = request.barring_totals(scene.open + bundle)
-    is_barred_by_total = not @draft.is_rough and not totals.is_empty()
+    is_barred_by_total = @draft.stage == :strict and not totals.is_empty()
     if request.barred_by(scene, bundle) is some(rule)
         and not (rule is :never_together(_) and is_barred_by_total) {
       rules.push(rule)
@@ -142,10 +142,10 @@ fn Search.expected_blame(self, request: Request, plan: Plan) -> List<Rule> {
   rules
 }
 
-// A real search would wait much longer before it allowed enemies.
+// A real search would wait much longer before it put off enemies.
 fn Search.retry_either_way(edit self, plan: Plan, forms_to_discard: Size, edit rng: Rng) {
   @retry(plan, forms_to_discard)
-  if rng.chance(0.5) { @draft.allow_enemies() }
+  if rng.chance(0.5) { @draft.put_off_enemies() }
 }
 
 // Returns the blame for each rule. It starts again far more often than a real search would.
