@@ -25,7 +25,7 @@ const least_part = 500
 const max_parts = 8
 
 // After this many sweeps the prices hardly matter, so one that changes nothing is stuck.
-const patient_sweeps = 8
+const priced_sweeps = 8
 
 // After this many, it's enough for the form to meet its own totals, whatever that leaves for
 // others.
@@ -84,16 +84,16 @@ fn Balance.sweep_until_met(
 ) {
   parts = (candidates.size / least_part).clamp(1, max_parts)
   for sweep in 0..max_sweeps {
-    if sweep == rationed_sweeps { @penalties.drop_rations() }
+    if sweep == rationed_sweeps { @penalties.drop_rations(draft) }
     if @penalties.sum == 0.0 { return }
-    if sweep > patient_sweeps and not @has_changed { @kick(edit draft, plan, candidates, edit rng) }
+    if sweep > priced_sweeps and not @has_changed { @kick(edit draft, plan, candidates, edit rng) }
 
     @has_changed = false
     for at in sweep % parts..candidates.size by parts {
       @offer(edit draft, plan, candidates[at], edit rng)
     }
 
-    @penalties.raise(penalty_growth)
+    @penalties.raise(draft, penalty_growth)
   }
 }
 
@@ -108,8 +108,7 @@ fn Balance.offer(edit self, edit draft: Draft, plan: Plan, unit: Size, edit rng:
 
   // On a long form, chance would seldom come upon the last few partners that have an enemy.
   var unwanted: Size? = none
-  if @penalties.clash_count() > 0
-      and next_with_enemy(draft, plan, @on_form[topic], at) is some(found) {
+  if draft.clashes > 0 and next_with_enemy(draft, plan, @on_form[topic], at) is some(found) {
     at = found
     unwanted = @on_form[topic][at]
   }
@@ -153,14 +152,8 @@ fn Balance.kick(edit self, edit draft: Draft, plan: Plan, candidates: [Size], ed
   }
 }
 
-fn Balance.is_better(
-  edit self,
-  draft: Draft,
-  plan: Plan,
-  leaving: [Size],
-  joining: [Size],
-) -> Bool {
-  @penalties.allow(draft, plan, leaving, joining, net(leaving, joining, unit => @prices[unit]))
+fn Balance.is_better(self, draft: Draft, plan: Plan, leaving: [Size], joining: [Size]) -> Bool {
+  @penalties.is_worth(draft, plan, leaving, joining, net(leaving, joining, unit => @prices[unit]))
 }
 
 // Returns false, and changes nothing, if another rule forbids it.

@@ -40,6 +40,9 @@ pub type Draft {
   pub readonly is_decided: List<Bool>,
   // For each never_together rule, how many of its items the form has.
   group_counts: List<Size>,
+  // A group has a clash for each of those items beyond the first. There are none unless enemies are
+  // put off.
+  pub readonly clashes: Size = 0,
   // For each finished form, how many items the two have in common. That's only counted under a
   // limit on overlap, since it makes each form take longer than the last.
   shared: List<Size>,
@@ -201,6 +204,26 @@ pub fn Draft.has_enemy(self, plan: Plan, unit: Size) -> Bool {
   plan.units[unit].groups.any(group => @group_counts[group] > 1)
 }
 
+// How many clashes the open form would have after an exchange. This counts as if the units left one
+// at a time, and the others then joined.
+pub fn Draft.clashes_after(self, plan: Plan, leaving: [Size], joining: [Size]) -> Size {
+  var clashes = @clashes
+  for at, unit in leaving {
+    for group in plan.units[unit].groups {
+      if @group_counts[group] - plan.count_in(group, leaving[..at]) > 1 { clashes -= 1 }
+    }
+  }
+
+  for at, unit in joining {
+    for group in plan.units[unit].groups {
+      members = @group_counts[group] + plan.count_in(group, joining[..at])
+      if members > 0 and members > plan.count_in(group, leaving) { clashes += 1 }
+    }
+  }
+
+  clashes
+}
+
 // The open form has to be empty.
 pub fn Draft.put_off_enemies(edit self) { @stage = :enemies_put_off }
 
@@ -317,7 +340,12 @@ fn Draft.undo(edit self, plan: Plan) -> Decision? {
 fn Draft.count_unit(edit self, plan: Plan, number: Size, change: Int) {
   unit = plan.units[number]
   for amount in unit.amounts { @needs[amount.topic] -= change * amount.count }
-  for group in unit.groups { @group_counts[group] += change }
+  for group in unit.groups {
+    others = @group_counts[group] + min(change, 0)
+    if others > 0 { @clashes += change }
+    @group_counts[group] += change
+  }
+
   if plan.has_totals() {
     for cost in plan.costs[number] { @funds[cost.budget] -= change * cost.amount }
   }

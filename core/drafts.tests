@@ -1,3 +1,4 @@
+import random
 import ./banks { Bank, Item }
 import ./blame { Rule }
 import ./blueprints { Blueprint, Quota, Section }
@@ -78,4 +79,26 @@ test "a form that puts off its enemies keeps the first of them once it's tighten
 
   draft.tighten(plan)
   expect draft.open_form() == [2] and draft.barred_by(plan, 1) == :never_together(["2", "3"])
+}
+
+// Any three units may be in a group, so several on one side of an exchange often share one.
+test "the clashes that an exchange would leave are those that it does leave" {
+  var rng = random.new(each(0..200))
+  items = List.filled_by(8, at => Item { id: "{at}", topic: "any" })
+  var groups = List<List<Text>>(), units = List<Size>.filled_by(8, unit => unit)
+  for _ in 0..6 { groups.push(rng.sample(items, 3).map(item => item.id)) }
+  sections = [Section { name: "All", quotas: [Quota { topic: "any", count: 4 }] }]
+  plan = Plan.new(Bank.new(items, [], groups), Blueprint { sections })
+
+  var draft = Draft.new(plan, 1)
+  draft.put_off_enemies()
+  rng.shuffle(edit units)
+  for unit in units[..4] { draft.add(plan, unit) }
+  leaving = units[..rng.between(1, 4)]
+  joining = units[4..4 + rng.between(1, leaving.size)]
+  foreseen = draft.clashes_after(plan, leaving, joining)
+  expect draft.exchange(plan, leaving, joining) and draft.clashes == foreseen
+
+  ids = draft.open_form().map(unit => items[unit].id)
+  expect foreseen == groups.sum(group => max(group.count(id => ids.has(id)) - 1, 0))
 }

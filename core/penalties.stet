@@ -1,7 +1,6 @@
 // How far a full form is from meeting its totals and from keeping enemies apart, as one number for
 // balancing to bring down to 0.
 
-import ./clashes { Clashes }
 import ./drafts { Draft }
 import ./plans { Plan }
 import ./rations { Ration, ration_for }
@@ -18,16 +17,14 @@ pub type Penalties {
   // Each of these lists has an entry for each budget.
   budgets: List<Gauge>,
   rations: List<(Ration, Gauge)?>,
-  // This is none if the draft keeps enemies apart itself.
-  clashes: Clashes?,
+  // What each of the draft's clashes counts for.
   clash_weight: F64 = 1.0,
   pub readonly sum: F64 = 0.0,
 }
 
 // A clash, or to be over by a budget's spread, starts with a penalty of 1.
 pub fn Penalties.new(draft: Draft, plan: Plan) -> Penalties {
-  clashes: Clashes? = if draft.stage == :enemies_put_off { Clashes.new(plan) } else { none }
-  var penalties = Penalties { budgets: [], rations: [], clashes }
+  var penalties = Penalties { budgets: [], rations: [] }
   for budget in plan.budgets {
     weight = 1.0 / F64(budget.spread).powi(2)
     ration = ration_for(draft, plan, budget)
@@ -41,8 +38,8 @@ pub fn Penalties.new(draft: Draft, plan: Plan) -> Penalties {
 
 // Whether a swap would lower the sum by more than its price. Once the sum is 0, it has to stay so.
 // The units have to be of one section, which means that they list the same budgets.
-pub fn Penalties.allow(
-  edit self,
+pub fn Penalties.is_worth(
+  self,
   draft: Draft,
   plan: Plan,
   leaving: [Size],
@@ -72,9 +69,10 @@ pub fn Penalties.allow(
     if after > most { return false }
   }
 
-  if edit @clashes is some(clashes) {
-    before += @clash_weight * F64(clashes.count)
-    after += @clash_weight * F64(clashes.count_after(plan, leaving, joining))
+  // At any other stage, the draft keeps enemies apart itself.
+  if draft.stage == :enemies_put_off {
+    before += @clash_weight * F64(draft.clashes)
+    after += @clash_weight * F64(draft.clashes_after(plan, leaving, joining))
   }
 
   after <= most and after - before + price < 0.0
@@ -85,11 +83,11 @@ pub fn net(leaving: [Size], joining: [Size], value_of: fn(Size) -> F64) -> F64 {
   joining.sum(value_of) - leaving.sum(value_of)
 }
 
+// Call this once the draft has made the swap.
 pub fn Penalties.record(edit self, draft: Draft, plan: Plan, leaving: [Size], joining: [Size]) {
   for unit in leaving { @count_unit(draft, plan, unit, -1.0) }
   for unit in joining { @count_unit(draft, plan, unit, 1.0) }
-  if edit @clashes is some(clashes) { clashes.swap(plan, leaving, joining) }
-  @add_up()
+  @add_up(draft)
 }
 
 fn Penalties.count_unit(edit self, draft: Draft, plan: Plan, unit: Size, change: F64) {
@@ -102,7 +100,7 @@ fn Penalties.count_unit(edit self, draft: Draft, plan: Plan, unit: Size, change:
 }
 
 // Makes any clashes, and whatever is overspent, matter this many times as much.
-pub fn Penalties.raise(edit self, factor: F64) {
+pub fn Penalties.raise(edit self, draft: Draft, factor: F64) {
   for edit gauge in @budgets {
     if gauge.excess > 0.0 { gauge.weight *= factor }
   }
@@ -111,19 +109,17 @@ pub fn Penalties.raise(edit self, factor: F64) {
     if edit rationed is some((_, gauge)) and gauge.excess > 0.0 { gauge.weight *= factor }
   }
 
-  if @clash_count() > 0 { @clash_weight *= factor }
-  @add_up()
+  if draft.clashes > 0 { @clash_weight *= factor }
+  @add_up(draft)
 }
 
-pub fn Penalties.drop_rations(edit self) {
+pub fn Penalties.drop_rations(edit self, draft: Draft) {
   @rations = List.filled(@rations.size, none)
-  @add_up()
+  @add_up(draft)
 }
 
-pub fn Penalties.clash_count(self) -> Size { @clashes?.count else 0 }
-
-fn Penalties.add_up(edit self) {
-  @sum = @budgets.sum(gauge => gauge.penalty(0.0)) + @clash_weight * F64(@clash_count())
+fn Penalties.add_up(edit self, draft: Draft) {
+  @sum = @budgets.sum(gauge => gauge.penalty(0.0)) + @clash_weight * F64(draft.clashes)
   for rationed in @rations {
     if rationed is some((_, gauge)) { @sum += gauge.penalty(0.0) }
   }

@@ -13,6 +13,8 @@ pub data Plan {
   units: List<Unit>,
   rules: List<Rule>,
   max_shared: Size?,
+  // For each never_together rule, the units that it names, in ascending order.
+  group_units: List<List<Size>> = [],
   budgets: List<Budget> = [],
   // For each unit, what it takes from each budget that covers its section. It isn't part of
   // Unit, since a larger Unit would slow down requests that have no totals.
@@ -80,6 +82,7 @@ pub fn Plan.new(bank: Bank, blueprint: Blueprint) -> Plan fails BlueprintError {
     for item in group { facts[item].groups.push(rule) }
   }
 
+  plan.group_units.grow_to(plan.rules.size, [])
   for bundle in bank.bundles {
     plan.add_unit(facts, bundle, plan.add_rule(:bundle(bank.ids_of(bundle))))
     for item in bundle { facts[item].is_bundled = true }
@@ -139,6 +142,7 @@ fn Plan.add_unit(edit self, facts: [ItemFacts], items: [Size], fit_rule: Size) {
   section = @topics[asked.first() else return].section
   for topic in asked { @topics[topic].pool.push(@units.size) }
   groups = items.flat_map(item => facts[item].groups)
+  for group in groups { @group_units[group].push(@units.size) }
   limit = @limit_on(facts, items, amounts, fit_rule)
   retired = items.filter(item => facts[item].is_retired).filter_map(item => facts[item].limit?.rule)
   @units.push(Unit { items, section, amounts, fit_rule, groups, limit, retired })
@@ -222,6 +226,12 @@ fn Plan.add_budget(edit self, take budget: Budget) {
 pub fn Plan.has_totals(self) -> Bool { not @budgets.is_empty() }
 
 pub fn Plan.has_enemies(self) -> Bool { @units.any(unit => not unit.groups.is_empty()) }
+
+// How many of these units a never_together rule names.
+pub fn Plan.count_in(self, group: Size, units: [Size]) -> Size {
+  members = @group_units[group]
+  units.count(unit => members.get(members.partition_point(member => member < unit)) == unit)
+}
 
 // How many items of an asked topic the bank has.
 pub fn Plan.supply_of(self, topic: Size) -> Int {
