@@ -6,17 +6,16 @@
 
 // These are numbers of dead ends, and were chosen by trying tight requests of many shapes.
 const shortest_attempt = 8
-const least_patience = 128
+const least_per_discard = 128
 
 pub type Retries {
   // The most forms that have been finished at once.
   record: Size = 0,
   // How many dead ends it takes to give up on one finished form.
-  patience: Int = least_patience,
-  attempt: Luby = Luby {},
+  per_discard: Int = least_per_discard,
+  attempts: Attempts = Attempts {},
   discard: Luby = Luby {},
   // The dead ends since each of these things last happened.
-  since_retry: Int = 0,
   since_discard: Int = 0,
   pub readonly since_record: Int = 0,
 }
@@ -27,22 +26,34 @@ pub fn Retries.new() -> Retries { Retries {} }
 pub fn Retries.after_dead_end(edit self, finished_forms: Size) -> Size? {
   if finished_forms > @record {
     // Forms that were hard to find aren't given up lightly.
-    self = Retries { record: finished_forms, patience: max(least_patience, @since_record) }
+    self = Retries { record: finished_forms, per_discard: max(least_per_discard, @since_record) }
   }
 
-  @since_retry += 1
   @since_discard += 1
   @since_record += 1
-  if @since_retry < @attempt.value * shortest_attempt { return none }
+  if not @attempts.note_dead_end() { return none }
 
-  @since_retry = 0
-  @attempt.advance()
   forms = @discard.value
-  if @since_discard < forms * @patience { return 0 }
+  if @since_discard < forms * @per_discard { return 0 }
 
   @since_discard = 0
   @discard.advance()
   forms
+}
+
+// Divides a run of dead ends into attempts.
+pub type Attempts { length: Luby = Luby {}, dead_ends: Int = 0 }
+
+pub fn Attempts.new() -> Attempts { Attempts {} }
+
+// Returns true if this dead end is the last of its attempt.
+pub fn Attempts.note_dead_end(edit self) -> Bool {
+  @dead_ends += 1
+  if @dead_ends < @length.value * shortest_attempt { return false }
+
+  @dead_ends = 0
+  @length.advance()
+  true
 }
 
 // The sequence 1 1 2 1 1 2 4 1 1 2 …, which gives each size about the same share of the effort.

@@ -28,7 +28,7 @@ pub type Search {
   // Each unit is put in order as if it had up to this many more uses, chosen at random.
   jitter: Size = 0,
   // The search changes its strategy after this many dead ends with no progress.
-  patience: Int = 1000,
+  change_strategy_after: Int = 1000,
   // For each rule, how often it has barred a unit from a topic that then couldn't be filled.
   blames: List<Int>,
   // For each topic, how often it couldn't be filled.
@@ -108,7 +108,7 @@ pub fn choose_units(plan: Plan, form_count: Size, max_backtracks: Size, edit rng
     if backtracks == max_backtracks { fail blocked_by(:gave_up, plan.rules, search.blames) }
     backtracks += 1
     if retries.after_dead_end(finished) is some(forms) { search.retry(plan, forms) }
-    if plan.max_shared is not none and retries.since_record >= search.patience {
+    if plan.max_shared is not none and retries.since_record >= search.change_strategy_after {
       search.change_strategy(plan)
       retries = Retries.new()
     }
@@ -227,7 +227,7 @@ fn Search.begin_attempt(edit self, plan: Plan) {
 // Starts from nothing with the other strategy, and gives that one longer.
 fn Search.change_strategy(edit self, plan: Plan) {
   @strategy = if @strategy == :least_used { :even_overlap } else { :least_used }
-  @patience *= 4
+  @change_strategy_after *= 4
   @retry(plan, @draft.finished_count())
 }
 

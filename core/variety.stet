@@ -8,6 +8,7 @@ import random { Rng }
 import ./batches { Batch, Units }
 import ./drafts { Draft }
 import ./plans { Plan }
+import ./reshuffles { Reshuffles, max_jitter }
 import ./retries { Luby, Retries }
 import ./search { Found, Search }
 import ./setbacks { Setbacks }
@@ -16,12 +17,10 @@ import ./setbacks { Setbacks }
 // be just those of a repeat, and avoiding it would leave the reuse uneven.
 const elbow_room = 100
 
-// How many times a form that comes out as a repeat is drawn afresh, before backtracking takes over.
-// Other units that are as little used often make a new one.
-const reshuffles = 2
-
-// With this much jitter, how often a unit has been used hardly matters.
-const max_jitter = 1 << 20
+// The search for one new form gives up after this many dead ends, and so many more for each form
+// that it has to differ from. Chance would have found even the last new form by then.
+const dead_ends_for_new_form = 1000
+const dead_ends_per_known_form = 8
 
 type Variety { batch: Batch, backtracks_left: Size }
 
@@ -66,7 +65,7 @@ fn short_search(plan: Plan) -> Int { 32 + 2 * plan.topics.sum(topic => topic.cou
 fn Variety.has_every_form(edit self, plan: Plan, edit rng: Rng) -> Bool {
   claim is_paid_for(old @backtracks_left, @backtracks_left)
 
-  patience = short_search(plan)
+  max_dead_ends = short_search(plan)
   var search = Search.new(plan, 1), since_repeat = 0
   for _ in 0..@backtracks_left / 2 {
     if search.fill_form(plan, edit rng) {
@@ -75,7 +74,7 @@ fn Variety.has_every_form(edit self, plan: Plan, edit rng: Rng) -> Bool {
     }
 
     since_repeat += 1
-    if since_repeat > patience { return false }
+    if since_repeat > max_dead_ends { return false }
     @backtracks_left -= 1
     if not search.draft.backtrack(plan) { return true }
   }
@@ -126,10 +125,6 @@ fn Variety.redraw_repeats(
 
 // Stops at the first form that it can't make new, or when only `reserve` backtracks are left. It
 // never takes back a finished form.
-//
-// Each form is first tried with the least used units. But a few units can lag so far behind that
-// every form which begins with them has been drawn, so later tries have as much jitter as it has
-// lately taken.
 fn Variety.draw_new_forms(
   edit self,
   plan: Plan,
@@ -139,33 +134,25 @@ fn Variety.draw_new_forms(
 ) {
   claim is_paid_for(old @backtracks_left, @backtracks_left)
 
-  var new_forms = Set<Units>(), jitter: Size = 0
+  var new_forms = Set<Units>(), reshuffles = Reshuffles.new()
   while not search.draft.is_complete() {
-    // Chance would have found even the last new form by then.
-    patience = 1000 + 8 * (@batch.different.size + new_forms.size)
-    var retries = Retries.new(), repeats = 0
-    search.reshuffle(plan, 0)
+    known_forms = @batch.different.size + new_forms.size
+    max_dead_ends = dead_ends_for_new_form + dead_ends_per_known_form * known_forms
+    var dead_ends = 0
+    search.reshuffle(plan, jitter: 0)
     loop {
       is_filled = search.fill_form(plan, edit rng)
       if is_filled and @note_if_new(search, edit new_forms) { break }
-      if @backtracks_left <= reserve or retries.since_record > patience { return }
+      if @backtracks_left <= reserve or dead_ends > max_dead_ends { return }
       if search.draft.open_form().is_empty() { return }
+      dead_ends += 1
       @backtracks_left -= 1
       _ = search.draft.backtrack(plan)
-
-      if is_filled { repeats += 1 }
-      if retries.after_dead_end(0) is none {
-        if is_filled and repeats <= reshuffles { search.reshuffle(plan, jitter) }
-      } else if repeats == 0 {
-        search.retry(plan, 0)
-      } else {
-        jitter = min(2 * jitter + 1, max_jitter)
-        search.reshuffle(plan, jitter)
-      }
+      reshuffles.after_dead_end(edit search, plan, was_repeat: is_filled)
     }
 
     search.draft.finish_form(plan)
-    if repeats <= 1 { jitter /= 2 }
+    reshuffles.after_new_form()
   }
 }
 
