@@ -10,7 +10,6 @@ import ./blame { Blocked }
 import ./blueprints { Blueprint }
 import ./drafts { Draft }
 import ./plans { Plan }
-import ./retries { Retries }
 import ./search { Found, Search, choose_units }
 
 // Whether a form that follows the rules could be every one of so many forms.
@@ -38,40 +37,29 @@ pub fn find_forms(
   }
 
   first = choose_units(plan, 1, max_backtracks, edit rng)
-  add_forms(plan, first, form_count, max_backtracks, edit rng)
+  add_forms(plan, first, form_count, edit rng)
 }
 
-// No form can stand in another's way, so this never takes back one that's finished.
-fn add_forms(
-  plan: Plan,
-  take first: Found,
-  form_count: Size,
-  max_backtracks: Size,
-  edit rng: Rng,
-) -> Found {
-  require first.forms.size == 1 and form_count > 0 and first.backtracks <= max_backtracks
-  claim result.forms.size == form_count and result.backtracks <= max_backtracks
-  claim Draft.backtrack.calls.size == result.backtracks - (old first).backtracks
+// No form can stand in another's way, so only the open one is retried. And a form is known to
+// exist, so this stops early only if the backtracks run out.
+fn add_forms(plan: Plan, take first: Found, form_count: Size, edit rng: Rng) -> Found {
+  require first.forms.size == 1 and form_count > 0
+  claim result.forms.size == form_count and result.backtracks_left <= (old first).backtracks_left
+  claim Draft.backtrack.calls.size == (old first).backtracks_left - result.backtracks_left
 
   var uses = List.filled(plan.units.size, Size(0))
   for unit in first.forms[0] { uses[unit] = 1 }
-  var search = Search.new(plan, form_count - 1, uses)
-  search.setbacks = take first.setbacks
-
-  var backtracks = first.backtracks, retries = Retries.new()
+  var backtracks_left = first.backtracks_left
+  var search = Search.new(plan, form_count - 1, uses, take first.setbacks)
   while not search.draft.is_complete() {
     if search.fill_form(plan, edit rng) {
       search.draft.finish_form(plan)
-      continue
+    } else if search.go_back(plan, :open_form, edit backtracks_left) is not none {
+      break
     }
-
-    if backtracks == max_backtracks { break }
-    backtracks += 1
-    _ = search.draft.backtrack(plan)
-    if retries.after_dead_end(search.draft.finished_count()) is not none { search.retry(plan, 0) }
   }
 
   drawn = first.forms + search.draft.forms()
   forms = List.filled_by(form_count, at => drawn[at % drawn.size])
-  Found { forms, backtracks, setbacks: search.setbacks.carried_over() }
+  Found { forms, backtracks_left, setbacks: search.setbacks.carried_over() }
 }

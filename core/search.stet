@@ -22,6 +22,17 @@ import ./waits { EnemyWait }
 // unevenly.
 type Strategy = least_used | even_overlap
 
+// How much a search may give up and draw afresh, when backtracking is getting nowhere.
+pub type Retry =
+  // Nothing, so that it tries each form once, or so that its caller can decide.
+  | no_forms
+  | open_form
+  // Finished forms too, since they may have used up what the open one needs.
+  | any_forms
+
+// Why a search can't go on from a dead end. It's `exhausted` if it has tried everything.
+pub type Stop = out_of_backtracks | exhausted
+
 pub type Search {
   pub draft: Draft,
   strategy: Strategy = :least_used,
@@ -33,8 +44,9 @@ pub type Search {
   blames: List<Int>,
   // For each topic, how often it couldn't be filled.
   dead_ends: List<Int>,
+  retries: Retries = Retries.new(),
   enemy_wait: EnemyWait = EnemyWait.new(),
-  pub setbacks: Setbacks,
+  pub readonly setbacks: Setbacks,
   // The order in which a form's topics are filled.
   topic_order: List<Size>,
   // For each topic, how much each of its items adds to the overlap of two forms, at best.
@@ -45,8 +57,8 @@ pub type Search {
   turn: (Size, Size)? = none,
 }
 
-// The units of each form, and what it took to find them.
-pub data Found { forms: List<List<Size>>, backtracks: Size, setbacks: Setbacks }
+// The units of each form, and what the next search starts with.
+pub data Found { forms: List<List<Size>>, backtracks_left: Size, setbacks: Setbacks }
 
 // Some of the forms may be the same. Making them differ is left to variety.stet.
 pub fn choose_units(plan: Plan, form_count: Size, max_backtracks: Size, edit rng: Rng) -> Found
@@ -60,9 +72,9 @@ pub fn choose_units(plan: Plan, form_count: Size, max_backtracks: Size, edit rng
   }
 
   claim if succeeds {
-    result.backtracks <= max_backtracks
-      and Draft.backtrack.calls.size == result.backtracks
-      and Search.advance.calls.size == result.backtracks + 1
+    result.backtracks_left <= max_backtracks
+      and Draft.backtrack.calls.size == max_backtracks - result.backtracks_left
+      and Search.advance.calls.size == max_backtracks - result.backtracks_left + 1
   }
 
   // It says impossible only if counting shows a shortage, or there's nothing left to take back.
@@ -97,24 +109,19 @@ pub fn choose_units(plan: Plan, form_count: Size, max_backtracks: Size, edit rng
     fail blocked_by(:impossible, plan.rules, blames)
   }
 
-  var search = Search.new(plan, form_count)
-  var backtracks = 0, retries = Retries.new()
+  var search = Search.new(plan, form_count), backtracks_left = max_backtracks
   while not search.advance(plan, edit rng) {
-    invariant Search.advance.calls.size == backtracks and backtracks <= max_backtracks
-    invariant Draft.backtrack.calls.size == backtracks
+    invariant Search.advance.calls.size == max_backtracks - backtracks_left
+    invariant Draft.backtrack.calls.size == max_backtracks - backtracks_left
 
-    finished = search.draft.finished_count()
-    if not search.draft.backtrack(plan) { fail blocked_by(:impossible, plan.rules, search.blames) }
-    if backtracks == max_backtracks { fail blocked_by(:gave_up, plan.rules, search.blames) }
-    backtracks += 1
-    if retries.after_dead_end(finished) is some(forms) { search.retry(plan, forms) }
-    if plan.max_shared is not none and retries.since_record >= search.change_strategy_after {
-      search.change_strategy(plan)
-      retries = Retries.new()
-    }
+    stop = search.go_back(plan, :any_forms, edit backtracks_left) else continue
+
+    // It takes no backtrack to see that there's nothing left to take back.
+    is_impossible = stop == :exhausted or not search.draft.backtrack(plan)
+    fail blocked_by(if is_impossible { :impossible } else { :gave_up }, plan.rules, search.blames)
   }
 
-  Found { forms: search.draft.forms(), backtracks, setbacks: search.setbacks.carried_over() }
+  Found { forms: search.draft.forms(), backtracks_left, setbacks: search.setbacks.carried_over() }
 }
 
 // Whether these are the counts as the latest dead end left them.
@@ -131,13 +138,19 @@ fn add_blame(edit blames: [Int], rules: [Size]) {
   for rule in rules { blames[rule] += 1 }
 }
 
-pub fn Search.new(plan: Plan, form_count: Size, take earlier_uses: List<Size>? = none) -> Search {
+// A search whose forms will join earlier ones is given their uses, and may be given their setbacks.
+pub fn Search.new(
+  plan: Plan,
+  form_count: Size,
+  take earlier_uses: List<Size>? = none,
+  take setbacks: Setbacks? = none,
+) -> Search {
   topics = List<Size>.filled_by(plan.topics.size, topic => topic)
   Search {
     draft: Draft.new(plan, form_count, earlier_uses),
     blames: List.filled(plan.rules.size, 0),
     dead_ends: List.filled(topics.size, 0),
-    setbacks: Setbacks.new(plan.units.size),
+    setbacks: setbacks else Setbacks.new(plan.units.size),
     share_rates: topics.map(topic => least_share_rate(plan, topic, form_count)),
     topic_order: topics,
   }
@@ -198,6 +211,38 @@ fn Search.fill_topics(edit self, plan: Plan, edit rng: Rng) -> Bool {
   true
 }
 
+// Every search goes on from a dead end by this. It spends a backtrack, unless only `reserve` are
+// left, takes back the latest choice, and retries if that's due. Returns none if the search can go
+// on.
+pub fn Search.go_back(
+  edit self,
+  plan: Plan,
+  retry: Retry,
+  edit backtracks_left: Size,
+  reserve: Size = 0,
+) -> Stop? {
+  claim (result == :out_of_backtracks) == (old backtracks_left <= reserve)
+  claim backtracks_left == old backtracks_left - if result == :out_of_backtracks { 0 } else { 1 }
+  claim Draft.backtrack.calls.size == old backtracks_left - backtracks_left
+
+  if backtracks_left <= reserve { return :out_of_backtracks }
+  backtracks_left -= 1
+  finished = @draft.finished_count()
+  if not @draft.backtrack(plan) { return :exhausted }
+
+  if retry != :no_forms and @retries.after_dead_end(finished) is some(forms) {
+    @retry(plan, if retry == :any_forms { forms } else { 0 })
+  }
+
+  if retry == :any_forms
+      and plan.max_shared is not none
+      and @retries.since_record >= @change_strategy_after {
+    @change_strategy(plan)
+  }
+
+  none
+}
+
 // Starts again from a few forms back, with the topics that have been hardest to fill going first.
 pub fn Search.retry(edit self, plan: Plan, forms_to_discard: Size) {
   @setbacks.add(@draft.finished_count(), @draft.open_form())
@@ -228,6 +273,7 @@ fn Search.begin_attempt(edit self, plan: Plan) {
 fn Search.change_strategy(edit self, plan: Plan) {
   @strategy = if @strategy == :least_used { :even_overlap } else { :least_used }
   @change_strategy_after *= 4
+  @retries = Retries.new()
   @retry(plan, @draft.finished_count())
 }
 

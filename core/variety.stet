@@ -9,8 +9,8 @@ import ./batches { Batch, Units }
 import ./drafts { Draft }
 import ./plans { Plan }
 import ./reshuffles { Reshuffles, max_jitter }
-import ./retries { Luby, Retries }
-import ./search { Found, Search }
+import ./retries { Luby }
+import ./search { Found, Search, Stop }
 import ./setbacks { Setbacks }
 
 // How many other forms are drawn again with the repeats. Without them, the least used items would
@@ -26,21 +26,17 @@ type Variety { batch: Batch, backtracks_left: Size }
 
 // Returns as many forms as were found, with as few repeats as the remaining backtracks can manage.
 pub fn vary(given: Plan, take found: Found, max_backtracks: Size, edit rng: Rng) -> List<Units> {
-  require found.backtracks <= max_backtracks
-  claim if succeeds { is_paid_for(max_backtracks - (old found).backtracks, 0) }
+  require found.backtracks_left <= max_backtracks
+  claim if succeeds { is_paid_for((old found).backtracks_left, 0) }
 
-  Found { forms, backtracks, setbacks } = take found
-  var variety = Variety {
-    batch: Batch.new(given.units.size),
-    backtracks_left: max_backtracks - backtracks,
-  }
-
+  Found { forms, backtracks_left, setbacks } = take found
+  var variety = Variety { batch: Batch.new(given.units.size), backtracks_left }
   variety.batch.add_all(forms)
   if variety.can_go_on() {
     // If a form can be repeated, the limit on overlap is too loose to bar anything.
     plan = Plan { ..given, max_shared: none }
     if not variety.has_every_form(plan, edit rng) {
-      variety.redraw_repeats(plan, setbacks, backtracks, edit rng)
+      variety.redraw_repeats(plan, setbacks, max_backtracks - backtracks_left, edit rng)
       variety.trade(plan, edit rng)
     }
   }
@@ -49,10 +45,14 @@ pub fn vary(given: Plan, take found: Found, max_backtracks: Size, edit rng: Rng)
   batch.into_forms()
 }
 
-// Whether each backtrack so far, and each time that a search has set out, came out of the budget.
-spec fn is_paid_for(budget: Int, left: Int) -> Bool {
-  Draft.backtrack.calls.size <= budget - left and Search.advance.calls.size <= budget - left
+// Whether the backtracks that have been spent cover each call that took back a choice, and each
+// time that a search has set out.
+spec fn is_paid_for(at_first: Int, left: Int) -> Bool {
+  Draft.backtrack.calls.size <= at_first - left and Search.advance.calls.size <= at_first - left
 }
+
+// The reserve that lets a search spend at most so many backtracks.
+fn Variety.all_but(self, backtracks: Size) -> Size { max(@backtracks_left - backtracks, 0) }
 
 fn Variety.can_go_on(self) -> Bool { not @batch.repeats.is_empty() and @backtracks_left > 0 }
 
@@ -66,8 +66,9 @@ fn Variety.has_every_form(edit self, plan: Plan, edit rng: Rng) -> Bool {
   claim is_paid_for(old @backtracks_left, @backtracks_left)
 
   max_dead_ends = short_search(plan)
+  reserve = @all_but(@backtracks_left / 2)
   var search = Search.new(plan, 1), since_repeat = 0
-  for _ in 0..@backtracks_left / 2 {
+  while @backtracks_left > reserve {
     if search.fill_form(plan, edit rng) {
       if not @batch.different.has(open_units(search)) { return false }
       since_repeat = 0
@@ -75,8 +76,7 @@ fn Variety.has_every_form(edit self, plan: Plan, edit rng: Rng) -> Bool {
 
     since_repeat += 1
     if since_repeat > max_dead_ends { return false }
-    @backtracks_left -= 1
-    if not search.draft.backtrack(plan) { return true }
+    if search.go_back(plan, :no_forms, edit @backtracks_left) == :exhausted { return true }
   }
 
   false
@@ -110,12 +110,11 @@ fn Variety.redraw_repeats(
   // The new forms are no use unless there are backtracks left to draw the rest.
   likely_need = 2 * spent * taken.size / form_count + @backtracks_left / 16
   reserve = 1 + min(likely_need, @backtracks_left / 2)
-  var search = Search.new(plan, taken.size, @batch.uses)
-  search.setbacks = setbacks
+  var search = Search.new(plan, taken.size, @batch.uses, setbacks)
   @draw_new_forms(plan, edit search, reserve, edit rng)
   if not search.draft.is_complete()
       and @batch.different.size + search.draft.finished_count() > to_beat {
-    @draw_rest(plan, edit search, reserve, edit rng)
+    @draw_rest(plan, edit search, @all_but(reserve), edit rng)
   }
 
   drawn = search.draft.forms()
@@ -143,11 +142,11 @@ fn Variety.draw_new_forms(
     loop {
       is_filled = search.fill_form(plan, edit rng)
       if is_filled and @note_if_new(search, edit new_forms) { break }
-      if @backtracks_left <= reserve or dead_ends > max_dead_ends { return }
-      if search.draft.open_form().is_empty() { return }
+
+      // With nothing on the open form, going back would reach into a finished one.
+      if dead_ends > max_dead_ends or search.draft.open_form().is_empty() { return }
+      if search.go_back(plan, :no_forms, edit @backtracks_left, reserve) is not none { return }
       dead_ends += 1
-      @backtracks_left -= 1
-      _ = search.draft.backtrack(plan)
       reshuffles.after_dead_end(edit search, plan, was_repeat: is_filled)
     }
 
@@ -157,18 +156,18 @@ fn Variety.draw_new_forms(
 }
 
 // Goes on from where draw_new_forms was stuck, and allows repeats.
-fn Variety.draw_rest(edit self, plan: Plan, edit search: Search, allowed: Size, edit rng: Rng) {
+fn Variety.draw_rest(edit self, plan: Plan, edit search: Search, reserve: Size, edit rng: Rng) {
   claim is_paid_for(old @backtracks_left, @backtracks_left)
 
-  var retries = Retries.new()
-  search.reshuffle(plan, 0)
-  for _ in 0..min(allowed, @backtracks_left) {
-    @backtracks_left -= 1
-    if search.advance(plan, edit rng) { return }
+  search.reshuffle(plan, jitter: 0)
+  while @backtracks_left > reserve {
+    if search.advance(plan, edit rng) {
+      // Only a draw's first search sets out for free.
+      @backtracks_left -= 1
+      return
+    }
 
-    finished = search.draft.finished_count()
-    if not search.draft.backtrack(plan) { return }
-    if retries.after_dead_end(finished) is some(forms) { search.retry(plan, forms) }
+    if search.go_back(plan, :any_forms, edit @backtracks_left) is not none { return }
   }
 }
 
@@ -198,30 +197,30 @@ fn Variety.trade(edit self, plan: Plan, edit rng: Rng) {
     // Items with few uses are the least used, but go further if they're on separate forms.
     var search = Search.new(plan, taken.size, @batch.uses)
     if rng.chance(0.5) { search.reshuffle(plan, max_jitter) }
-    ending = @attempt(plan, edit search, new_count, size.value * short_search(plan), edit rng)
+    reserve = @all_but(size.value * short_search(plan))
+    stop = @attempt(plan, edit search, new_count, reserve, edit rng)
 
     has_tried_everything =
-      ending == :exhausted and @batch.different.is_empty() and @batch.repeats.is_empty()
-    @batch.add_all(if ending == :found { search.draft.forms() } else { taken })
+      stop == :exhausted and @batch.different.is_empty() and @batch.repeats.is_empty()
+    @batch.add_all(if stop is none { search.draft.forms() } else { taken })
     if has_tried_everything { return }
     size.advance()
   }
 }
 
-type Ending = found | exhausted | gave_up
-
-// Draws all of a search's forms by plain backtracking. The first `new_count` have to be new.
+// Draws all of a search's forms by plain backtracking, or returns why it couldn't. The first
+// `new_count` have to be new.
 fn Variety.attempt(
   edit self,
   plan: Plan,
   edit search: Search,
   new_count: Size,
-  allowed: Size,
+  reserve: Size,
   edit rng: Rng,
-) -> Ending {
+) -> Stop? {
   claim is_paid_for(old @backtracks_left, @backtracks_left)
 
-  var new_forms = Set<Units>(), backtracks = 0
+  var new_forms = Set<Units>()
   while not search.draft.is_complete() {
     may_repeat = search.draft.finished_count() >= new_count
     if search.fill_form(plan, edit rng) and (may_repeat or @note_if_new(search, edit new_forms)) {
@@ -229,14 +228,13 @@ fn Variety.attempt(
       continue
     }
 
-    if backtracks == allowed or @backtracks_left == 0 { return :gave_up }
-    backtracks += 1
-    @backtracks_left -= 1
-    if not search.draft.backtrack(plan) { return :exhausted }
+    if search.go_back(plan, :no_forms, edit @backtracks_left, reserve) is some(stop) { return stop }
+
+    // A form that has been opened again is no longer one of the new ones.
     for at in reverse search.draft.finished_count()..new_forms.size {
       new_forms.swap_remove(copy new_forms.key_at(at))
     }
   }
 
-  :found
+  none
 }

@@ -15,12 +15,12 @@ test "however few backtracks there are, looking for new forms loses none, and ch
   for seed in 0..if has_totals { 4000 } else { 1500 } {
     plain = if seed % 3 == 0 { random_request(edit rng) } else { crowded_request(edit rng) }
     request = if has_totals { with_random_totals(plain, edit rng) } else { plain }
-    budget = Size(rng.below(1 << rng.below(8)))
+    bound = Size(rng.below(1 << rng.below(8)))
     plan = Plan.new(request.bank(), request.blueprint)
     var same_rng = random.new(seed)
     may_copy = allows_copies(request.bank(), request.blueprint, request.count)
-    found = find_forms(plan, request.count, may_copy, budget, edit same_rng) catch expected {
-      expect draw(request.bank(), request.blueprint, request.count, seed, budget) fails Blocked {
+    found = find_forms(plan, request.count, may_copy, bound, edit same_rng) catch expected {
+      expect draw(request.bank(), request.blueprint, request.count, seed, bound) fails Blocked {
         outcome,
         blames,
         ..,
@@ -30,10 +30,10 @@ test "however few backtracks there are, looking for new forms loses none, and ch
       continue
     }
 
-    forms = draw(request.bank(), request.blueprint, request.count, seed, budget)
+    forms = draw(request.bank(), request.blueprint, request.count, seed, bound)
     gain = count_different(forms) - Set.of(found.forms.map(form => form.sorted())).size
     expect forms.size == request.count and gain >= 0
-    if found.backtracks == budget { expect gain == 0 }
+    if found.backtracks_left == 0 { expect gain == 0 }
     if gain > 0 { improved += 1 }
   }
 

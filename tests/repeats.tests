@@ -85,10 +85,9 @@ test "a limit on overlap that allows repeats doesn't cause them" {
 
 test "when the backtracks run out, the different forms that they have found are kept" {
   bank = Bank.new(items_on("maps", 12))
-  budgets: [Size] = [0, 100, 10_000]
+  bounds: [Size] = [0, 100, 10_000]
   seed = each(0..3)
-  counts =
-    budgets.map(budget => count_different(draw(bank, asking([("maps", 6)]), 924, seed, budget)))
+  counts = bounds.map(bound => count_different(draw(bank, asking([("maps", 6)]), 924, seed, bound)))
   expect counts[0] < counts[1] < counts[2] and counts[2] == 924
 }
 
