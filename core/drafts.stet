@@ -124,8 +124,8 @@ fn Draft.barring_limit(self, plan: Plan, number: Size) -> Size? {
   }
 
   max_shared = try plan.max_shared
-  shares_too_much = @holders[number].any(form => @shared[form] + unit.items.size > max_shared)
-  if shares_too_much { max_shared_rule } else { none }
+  room = max_shared - unit.items.size
+  if @holders[number].any(form => @shared[form] > room) { max_shared_rule } else { none }
 }
 
 // Returns a total that the unit would put out of reach. A form's last place is usually barred by
