@@ -1,5 +1,19 @@
 // Draws many different questionnaires from one item bank to a common blueprint. It limits reuse and
 // overlap, and gives each form a key that translates shuffled answers back to the bank.
+//
+// A draw goes through these steps, whose modules are in core/.
+// 1. The blueprint is checked for mistakes (mistakes.stet), and restated in numbers (plans.stet).
+// 2. Counting may show at once that the request is impossible (shortages.stet).
+// 3. A search finds forms that follow every rule, though some may be the same (search.stet). This
+//    is the last step that can fail. If no limit ties one form to another, it looks for just one.
+// 4. In that case the other forms are drawn for as long as the backtracks last, and any that are
+//    still missing are copies (copies.stet).
+// 5. The backtracks that are left go on replacing repeats (variety.stet). Unless every possible
+//    form has been drawn already, the repeats are first drawn again all together, and then traded
+//    for new forms a few at a time. Any that remain go at the end of the list.
+// 6. Each form's questions are put in order (layout.stet), and its choices are shuffled and its key
+//    is made (forms.stet).
+// 7. An audit that shares no code with the search checks the forms (audit.stet).
 
 pub module
 
@@ -46,8 +60,9 @@ pub const default_max_backtracks = 100_000
 
 // Returns `count` forms that follow the blueprint. The same arguments give the same forms.
 //
-// It fails with Blocked if there are no such forms, or if it hasn't found them after taking back
-// `max_backtracks` choices. Any backtracks that are left then go on making the forms all differ.
+// It fails with BlueprintError if the blueprint has a mistake, even if `count` is 0. It fails with
+// Blocked if there are no such forms, or if it hasn't found them after taking back `max_backtracks`
+// choices. Once it has found them, any backtracks that are left go on making them all differ.
 pub fn draw(
   bank: Bank,
   blueprint: Blueprint,

@@ -15,7 +15,8 @@ pub data Item {
   pin: Pin = :free,
   // The most forms that may have this item. It replaces the blueprint's limit.
   max_uses: Size? = none,
-  // Numbers that a total can add up, such as points or seconds. One that's left out counts as 0.
+  // Numbers such as points or seconds, for a total to add up or a section to be ordered by. One
+  // that's left out counts as 0.
   measures: Map<Text, Int> = Map(),
 }
 

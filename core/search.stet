@@ -1,9 +1,24 @@
 // Chooses each form's units by backtracking. It fills one form at a time, a topic at a time.
 //
-// Backtracking alone spends its time on the latest choices, when the mistake is often an early one.
-// So a search that's stuck discards its last few forms and draws them afresh (retries.stet).
-// Nor would it often hit a total, so a form is first filled without them, and then balanced.
-// Enemies can be so many that chance never avoids them, so some attempts do the same with those.
+// It takes the least used units first, and at a dead end it takes back its latest choice. That
+// alone would spend its time on the latest choices, when the mistake is often an early one. So a
+// search that's stuck retries: it draws the open form afresh, and perhaps the last few too
+// (retries.stet). Nor would it often hit a total, so those are put off until a form is full, and
+// then met by swaps (balance.stet), which cost no backtracks. Some attempts put off enemies too
+// (waits.stet).
+//
+// A draw runs up to six kinds of search, which share one count of the backtracks that are left.
+// Each fills forms until a dead end, and then calls Search.go_back. They differ in these ways:
+//
+//   Search           Is a repeat a dead end?  Retries          May spend
+//   choose_units     no                       any forms        all of the backtracks
+//   add_forms        no                       the open form    all that are left
+//   has_every_form   yes                      none             half of them
+//   draw_new_forms   yes                      reshuffles.stet  all but draw_rest's share
+//   draw_rest        no                       any forms        its share
+//   attempt          in its first few forms   none             more for a larger trade
+//
+// The second is in copies.stet, and the last four are in variety.stet.
 
 import random { Rng }
 import ./balance { balance }
@@ -22,9 +37,9 @@ import ./waits { EnemyWait }
 // unevenly.
 type Strategy = least_used | even_overlap
 
-// How much a search may give up and draw afresh, when backtracking is getting nowhere.
+// What a search may discard and draw afresh, when backtracking is getting nowhere.
 pub type Retry =
-  // Nothing, so that it tries each form once, or so that its caller can decide.
+  // It only backtracks, unless its caller starts it again.
   | no_forms
   | open_form
   // Finished forms too, since they may have used up what the open one needs.
@@ -38,7 +53,8 @@ pub type Search {
   strategy: Strategy = :least_used,
   // Each unit is put in order as if it had up to this many more uses, chosen at random.
   jitter: Size = 0,
-  // The search changes its strategy after this many dead ends with no progress.
+  // Under a limit on overlap, the search changes its strategy after this many dead ends with no
+  // progress.
   change_strategy_after: Int = 1000,
   // For each rule, how often it has barred a unit from a topic that then couldn't be filled.
   blames: List<Int>,
@@ -211,9 +227,8 @@ fn Search.fill_topics(edit self, plan: Plan, edit rng: Rng) -> Bool {
   true
 }
 
-// Every search goes on from a dead end by this. It spends a backtrack, unless only `reserve` are
-// left, takes back the latest choice, and retries if that's due. Returns none if the search can go
-// on.
+// Spends a backtrack on taking back the latest choice, and then retries if that's due. It won't
+// spend the last `reserve` of them. Returns why the search has to stop, or none if it can go on.
 pub fn Search.go_back(
   edit self,
   plan: Plan,

@@ -51,8 +51,8 @@ spec fn is_paid_for(at_first: Int, left: Int) -> Bool {
   Draft.backtrack.calls.size <= at_first - left and Search.advance.calls.size <= at_first - left
 }
 
-// The reserve that lets a search spend at most so many backtracks.
-fn Variety.all_but(self, backtracks: Size) -> Size { max(@backtracks_left - backtracks, 0) }
+// What would be left after so many backtracks. As a reserve, it holds a search to that many.
+fn Variety.reserve_after(self, backtracks: Size) -> Size { max(@backtracks_left - backtracks, 0) }
 
 fn Variety.can_go_on(self) -> Bool { not @batch.repeats.is_empty() and @backtracks_left > 0 }
 
@@ -66,7 +66,7 @@ fn Variety.has_every_form(edit self, plan: Plan, edit rng: Rng) -> Bool {
   claim is_paid_for(old @backtracks_left, @backtracks_left)
 
   max_dead_ends = short_search(plan)
-  reserve = @all_but(@backtracks_left / 2)
+  reserve = @reserve_after(@backtracks_left / 2)
   var search = Search.new(plan, 1), since_repeat = 0
   while @backtracks_left > reserve {
     if search.fill_form(plan, edit rng) {
@@ -109,12 +109,12 @@ fn Variety.redraw_repeats(
 
   // The new forms are no use unless there are backtracks left to draw the rest.
   likely_need = 2 * spent * taken.size / form_count + @backtracks_left / 16
-  reserve = 1 + min(likely_need, @backtracks_left / 2)
+  for_rest = 1 + min(likely_need, @backtracks_left / 2)
   var search = Search.new(plan, taken.size, @batch.uses, setbacks)
-  @draw_new_forms(plan, edit search, reserve, edit rng)
+  @draw_new_forms(plan, edit search, for_rest, edit rng)
   if not search.draft.is_complete()
       and @batch.different.size + search.draft.finished_count() > to_beat {
-    @draw_rest(plan, edit search, @all_but(reserve), edit rng)
+    @draw_rest(plan, edit search, @reserve_after(for_rest), edit rng)
   }
 
   drawn = search.draft.forms()
@@ -162,7 +162,7 @@ fn Variety.draw_rest(edit self, plan: Plan, edit search: Search, reserve: Size, 
   search.reshuffle(plan, jitter: 0)
   while @backtracks_left > reserve {
     if search.advance(plan, edit rng) {
-      // Only a draw's first search sets out for free.
+      // The bound on a draw counts each call of advance, and go_back pays only for those that fail.
       @backtracks_left -= 1
       return
     }
@@ -197,7 +197,7 @@ fn Variety.trade(edit self, plan: Plan, edit rng: Rng) {
     // Items with few uses are the least used, but go further if they're on separate forms.
     var search = Search.new(plan, taken.size, @batch.uses)
     if rng.chance(0.5) { search.reshuffle(plan, max_jitter) }
-    reserve = @all_but(size.value * short_search(plan))
+    reserve = @reserve_after(size.value * short_search(plan))
     stop = @attempt(plan, edit search, new_count, reserve, edit rng)
 
     has_tried_everything =

@@ -1,4 +1,5 @@
-// Draws 1,000 forms of 100 questions from a bank of 10,000 items, with every kind of rule in force.
+// Draws 1,000 forms of 100 questions from a bank of 10,000 items, with bundles, enemies, pins and
+// limits on reuse and overlap. totals.stet and orders.stet try the other rules at this size.
 
 import variedforms { Bank, Blueprint, Item, Quota, Response, Section, draw }
 

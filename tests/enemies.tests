@@ -60,7 +60,7 @@ test "a total is met although the items that it needs have enemies" {
   }
 }
 
-test "a total is met although its items' enemies are in bundles, which single items have to replace" {
+test "a total is met although its items' enemies are in bundles, which single items must replace" {
   set_time_limit(120s)
   bundles: List<List<Text>> = List.filled_by(50, at => ["a{2 * at + 10}", "a{2 * at + 11}"])
   pairs: List<List<Text>> = List.filled_by(50, at => ["a{2 * at + 10}", "a{at % 10}"])

@@ -1,5 +1,5 @@
 // Compares `draw` on small requests with a model that tries every combination. The model is written
-// from the rules in NOTES.md, and calls none of the package's code.
+// from the rules in NOTES.md and README.md, and calls none of the package's code.
 
 import random { Rng }
 import variedforms {
@@ -242,7 +242,7 @@ test "draw agrees with the model on totals for a fixed run of requests, some of 
   expect 400 < found < 2500
 }
 
-test "forms too long for the model to search follow its rules, with their sections and pins in place" {
+test "forms too long for the model to search follow its rules, with sections and pins in place" {
   set_time_limit(120s)
   var rng = random.new(1), found = 0
   has_totals = each(false, true)

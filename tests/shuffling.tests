@@ -1,7 +1,7 @@
 // How fairly sections, items and choices are shuffled. Every form here has the whole bank, so the
 // search has no choice, and forms can differ only in their shuffle.
 
-import variedforms { Bank, Blueprint, Form, Item, Key, Quota, Section, draw }
+import variedforms { Bank, Blueprint, Key, Quota, Section, draw }
 import ./helpers { items_on }
 
 // Five pairs can each be either way round: the sections, the items in each section, and the choices
