@@ -1,10 +1,11 @@
 # variedforms
-Draws many different questionnaires from one item bank to a common blueprint. It limits reuse,
-overlap and totals such as points, shuffles sections, items and choices around what you pin, and gives
-each form a key that translates responses back to the bank. A section can also run from easy to hard.
-It reads no files, clock or random source.
+This Stet package draws many different versions of a quiz, survey or inspection from one bank of items.
+You give it a blueprint of what each form has to cover, and how alike the forms may be. It returns
+shuffled forms, each with a key that translates responses back to your bank.
 
-Add it with `stet add DIR quiz/variedforms`, where DIR is this folder.
+## A first draw
+Add the package with `stet add DIR quiz/variedforms`, where DIR is this folder. This program draws two
+forms that have no item in common, and then translates a response. All positions count from 0.
 
 ```stet
 import quiz/variedforms { Bank, Blueprint, Item, Quota, Response, Section, draw }
@@ -17,206 +18,146 @@ fn main() {
     Item { id: "seine", topic: "rivers", prompt: "In Paris?", choices: ["Seine", "Loire"] },
   ]
 
-  bank = Bank.new(items, bundles: [], never_together: [["egypt", "nile"]])
+  // One of these two questions would give away the answer to the other.
+  bank = Bank.new(items, never_together: [["egypt", "nile"]])
   quotas = [Quota { topic: "capitals", count: 1 }, Quota { topic: "rivers", count: 1 }]
   blueprint = Blueprint { sections: [Section { name: "World", quotas }], max_uses: 1 }
 
-  for form in draw(bank, blueprint, 2, seed: 7) {
-    for question, shown in form.questions {
-      original = form.key.translate(Response { question, choice: 0 })
-      Console.print("{shown.prompt} {shown.choices[0]} is choice {original.choice} of {original.item}")
+  forms = draw(bank, blueprint, 2, seed: 7)
+  for number, form in forms {
+    for question in form.questions {
+      Console.print("Form {number}: {question.prompt} {question.choices.join(" or ")}")
     }
   }
+
+  // Someone with form 1 picks the first choice that it shows, which is the second in the bank.
+  original = forms[1].key.translate(Response { question: 0, choice: 0 })
+  Console.print("They picked choice {original.choice} of {original.item}.")
 }
 ```
-demo/main.stet is a fuller example. Build it with `stet build demo/main.stet -o tmp/demo`.
+It prints:
+```
+Form 0: In Cairo? Nile or Congo
+Form 0: Peru? Lima or Cusco
+Form 1: Egypt? Luxor or Cairo
+Form 1: In Paris? Loire or Seine
+They picked choice 1 of egypt.
+```
+The same arguments always give the same forms. demo/main.stet is a fuller example.
+
+## Forms, keys and seeds
+Show a respondent only `form.questions`, and keep the key.
+- `form.key.translate(response)` gives the item's id and the choice's position in the bank. It fails if
+  the form has no such choice.
+- `form.key.item(question)` gives just the id, which is all that a written answer needs.
+- `form.key.locate(original)` finds a choice of the bank on this form, as an answer sheet needs.
+
+**Save the keys,** since a changed bank or a later version of this package may draw other forms from the
+same seed. A key gives a choice by its position, so don't reorder an item's choices while its forms are
+in use. The shuffle isn't cryptographic, so **use a seed that respondents can't guess.**
+
+Items, blueprints, forms and keys can be saved as JSON. Read items and blueprints with
+`json.decode_strict`, since `json.decode` skips a misspelled limit.
 
 ## What you can ask for
-All positions count from 0, and a limit that's left out is no limit.
+A limit that you leave out is no limit.
 
 | To have | Give |
 |-|-|
-| An exact number of items on a topic | A `Quota` in one `Section` of the `Blueprint` |
-| Items that appear side by side and in order, or not at all | Their ids, in `bundles` |
+| An exact number of items on a topic | A `Quota` in one `Section` |
+| Items that appear side by side and in order, or not at all | Their ids, in the bank's `bundles` |
 | At most one of some items on a form, which makes them *enemies* | Their ids, in `never_together` |
-| No item on more than so many forms | `Blueprint.max_uses`. An item's own `max_uses` replaces it |
+| No item on more than so many forms | `Blueprint.max_uses`, unless the item has its own `max_uses` |
 | No two forms with more than so many items in common | `Blueprint.max_shared` |
-| Forms that are equally hard, equally long or worth the same | `Item.measures`, and a `Total` in `Blueprint.totals` |
-| The same for one section's questions | A `Total` in `Section.totals` |
+| Forms or sections that are equally hard or long | A `Total` in `Blueprint.totals` or `Section.totals` |
 | A section that runs from easy to hard | `Section.order`, as `:lowest_first(measure)` or `:highest_first(measure)` |
-| A section that keeps its position among those that ask for anything | `Section.is_pinned` |
+| A section that keeps its position | `Section.is_pinned` |
 | An item or its bundle at the start or end of its section | `Item.pin`, as `:first` or `:last` |
-| Choices that keep their positions, such as "None of these" or a whole scale | `Item.pinned_choices` |
+| Choices that keep their positions, such as "None of these" | `Item.pinned_choices` |
 
-## Totals
-An item's `measures` are named whole numbers, up to a billion either way, such as
-`Map.of_pairs([("points", 2), ("seconds", 90), ("hard", 1)])`. One that's left out counts as 0, and
-respondents aren't shown them. A `Total` names a measure, and gives its `least`, its `most` or both,
-as in `Total { measure: "seconds", least: 7440, most: 7560 }`. Both ends are included, so give the same
-number twice for an exact total.
+Totals and orders use an item's `measures`, which are named whole numbers such as
+`Map.of_pairs([("points", 2), ("seconds", 90)])`. A measure that an item lacks counts as 0. A total has
+a least, a most or both, as in `Total { measure: "seconds", least: 7440, most: 7560 }`, and both ends
+are included. Give a measure such as seconds a range, since few choices of items may hit it exactly.
 
-Each form starts from the least used items, and some are then swapped until it meets its totals. A
-total that's far from the bank's average has to use some items more than others.
-
-Exact totals, several at once, and ones well away from the average usually take no backtracking.
-Give a measure such as seconds a range, since very few choices of items may hit it exactly.
-
-## From easy to hard
-Give a section an `order` that names one of your items' measures. The measure needn't have a total.
-
-```stet
-Section { name: "World", quotas, order: :lowest_first("difficulty") }
-Section { name: "World", quotas, order: :highest_first("percent_right") }
-```
-In JSON, that's `"order": {"lowest_first": "difficulty"}`. The section's questions are then asked in
-that order, whatever their topics are, and the key fits them. An item that lacks the measure counts as
-0, and equal values are shuffled afresh for each form. Each form has the same items that it would have
-had with no order.
-
-**Pins and bundles come before the order.** Pinned items stay at the start or end of the section, in
-the bank's order, and the rest are ordered between them. A bundle stays side by side and in its own
-order, and goes where its items' average puts it. An item that lacks the measure counts as 0 there too,
-so **rate a bundle's passage** as well as its questions, or it will pull their average towards 0.
-
-## What you get
-`draw(bank, blueprint, count, seed)` returns `count` forms, and the same arguments give the same ones.
-Show a respondent only `form.questions`, and keep the rest:
-
-| | |
-|-|-|
-| `form.key.translate(response)` | The item's id and the choice's position in the bank. It fails if the form has no such choice |
-| `form.key.item(question)` | Just the id, as for a written answer |
-| `form.key.locate(original)` | Where a choice of the bank is on this form, as for an answer sheet |
-| `form.items` | Each question's position in your list of items |
-
-Items, blueprints, forms, questions and keys can all be written and read as JSON. Save the keys, since
-a changed bank or a later version of this package may draw other forms from the same seed. The
-shuffle isn't cryptographic, so use a seed that respondents can't guess.
-
-A key gives a choice by its position, so don't reorder an item's choices while its forms are in use.
-Read items and blueprints with `json.decode_strict`, since `json.decode` skips a misspelled limit.
+In an ordered section, pinned items keep their places, and a bundle goes by its items' average. So
+**rate a bundle's passage** as well as its questions, or it will pull their average towards 0.
 
 ## When forms repeat
-Two forms are the same if they have the same items, in whatever order. If your rules allow as many
-different forms as you asked for, they all differ. If not, you still get all of your forms, with as
-many different ones as the search can find. **With no limit on reuse or overlap, a seed and a bound
-that give one form give as many as you ask for.**
+Two forms are the same if they have the same items. If your rules allow too few different forms, you
+still get as many as you asked for, and some are repeats that are shuffled separately.
 
-Looking for different forms comes out of the same `max_backtracks`, and has what's left once forms
-that follow your rules have been found. **If that runs out, you get forms with repeats,** and no
-failure. The default is enough for 100,000 of 184,756 possible forms, or for all of a few thousand,
-but may not be for nearly all of many more, under a tight limit on reuse, or for thousands of forms
-with many enemies. To make any repeat a failure, set `max_shared` to one less than a form's length.
-
-When repeats can't be avoided, the search can't always be sure of that, above all under a limit on
-reuse or with a total. It then uses all of `max_backtracks`, so even a draw that succeeds can be slow.
+The search may take back `max_backtracks` choices in all, which is 100,000 unless you pass another number
+to `draw`. It finds forms first, and spends the rest on making them differ. **If that runs out, you get
+repeats and no failure.** This can happen if you ask for nearly all of many thousands of possible forms,
+under a tight limit on reuse, or for thousands of forms with many enemies. To make any repeat a failure,
+set `max_shared` to one less than a form's length.
 
 ## When it fails
-A mistake, such as an unknown id, a topic that's counted twice or a total or an order of a measure that
-no item has, fails with a `BankError` or a `BlueprintError`. A search that finds no forms fails with
-`Blocked`, and never returns just some.
-- `blocked.rule` is the rule that blocked it most, and `blocked.blames` ranks all that did.
-- **An item that both a total and a `never_together` group bar counts against the total.** The limit
-  of that rule is that it counts items, and doesn't try loosening either. So if a total could be met
-  but for a group, either may be named. And a group that leaves too few items to fill a form is named
-  even if a total couldn't be met either, unless counting rules that total out.
-- If no choice of a topic's items and bundles adds up to its count, the request is `:impossible`
-  whatever `max_backtracks` is, and that count is named. Retired items, whose own `max_uses` is 0, are
-  left out with their bundles, and their limits are listed after the counts.
-- Each total is a rule of its own, `:total(measure)` or `:section_total(section, measure)`. If there's
-  no other shortage, and even the best items couldn't reach a total, each used as often as it may be,
-  the request is `:impossible` whatever `max_backtracks` is. So it is if the items' values go up in
-  steps that skip the total, as with an odd total of even items. Just those totals are then named.
-- `blocked.outcome` is `:impossible` if no such forms exist. It's `:gave_up` if the search took back
-  `max_backtracks` choices (100,000 unless you pass another number) without settling that. A looser
-  rule, another seed or more backtracks may get past it.
+A mistake, such as an unknown id or a topic that's counted twice, fails with a `BankError` or a
+`BlueprintError`. A search that can't find all of your forms fails with `Blocked`.
+- `blocked.outcome` is `:impossible` if no such forms exist, or `:gave_up` if the backtracks ran out.
+  After `:gave_up`, try a looser rule, another seed or more backtracks.
+- `blocked.rule` is the rule that blocked the search most, and `blocked.blames` ranks all that did.
 
-**These kinds of request may still be given up on,** although forms exist:
-- A limit on reuse that leaves almost no uses to spare, along with bundles, many enemies or two totals
+Blame counts the items that each rule barred, and doesn't try loosening any rule. So if a total could be
+met but for a group of enemies, either may be named. A group that leaves too few items may be named even
+though a total couldn't be met either.
+
+The search may give up on these requests although forms exist:
+- The limit on reuse leaves almost nothing to spare, and there are bundles, many enemies or two totals
   that need the same items.
-- A `max_shared` that's near the least that's possible.
-- Totals that very few choices of items hit.
-- Enemies that leave very few forms, or none but in a small corner of the bank that looks like the
-  rest. Many enemies are otherwise no trouble, whether they're in pairs, in blocks or around the items
-  that a total needs.
-- Many forms under a limit on reuse or overlap, if each takes some backtracking, since they all share
-  the bound. Allow several backtracks for each form with bundles or a few enemies. With many enemies,
-  allow 100 for the first form and 10 or more for each other, or hundreds each if much of the bank
-  can't be used at all. With no such limit, too small a bound gives repeats instead.
+- `max_shared` is near the least that's possible.
+- Very few choices of items meet the totals, or avoid all of the enemies.
+- Many forms share the backtracks under a limit on reuse or overlap. Allow several for each form if
+  there are bundles or a few enemies, and from ten to hundreds if there are many enemies.
 
 ## How long it takes
-These are for a bank of 10,000 items and forms of 100 questions, at the default bound. Each "up to"
-allows for a slower or a busy machine, on which the other times can double.
+These times are for a bank of 10,000 items, forms of 100 questions and the default `max_backtracks`. They
+can double on a busy machine. The last four use up every backtrack, so a lower bound shortens them.
 
 | Request | Time |
 |-|-|
-| 1,000 forms, with every kind of rule but totals | About 0.3 s. Ordering every section adds 0.03 s |
+| 1,000 forms with no totals | About 0.3 s |
 | 10,000 such forms | About 8 s. With `max_shared`, it grows with the square of their number |
-| 1,000 forms with three totals | 1 to 2 s, or about 5 s if those are far from the average |
+| 1,000 forms with three totals | 1 to 5 s |
 | A failure that counting shows, such as an odd total of even items | Under 1 s |
-| Giving up on enemies that leave too few items | 40 s, or up to 2 minutes |
-| Giving up on a total that can't be met, for a reason that counting misses | 2 minutes, or up to 5 |
-| Giving up on a tight `max_shared`, such as 1 for 1,000 forms from one topic | 2 to 3 minutes, or up to 5 |
-| The same, with totals | 4 to 5 minutes, or up to 10 |
-| **Succeeding** with up to 1,000 forms, when a total forces repeats | 30 to 60 s, or up to 2 minutes |
-
-The last five go on until the backtracks run out, so a lower `max_backtracks` shortens them.
+| Giving up on enemies that leave too few items | 40 s, and at most 2 minutes |
+| Giving up on a total or a tight `max_shared` | 2 to 3 minutes, and at most 5 |
+| Giving up on a tight `max_shared` with totals | 4 to 5 minutes, and at most 10 |
+| Succeeding with up to 1,000 forms, when a total forces repeats | 30 to 60 s, and at most 2 minutes |
 
 ## What's proved
-Nothing proves that `draw` ends or that it never panics.
+Nothing proves that `draw` ends, or that it never panics.
 
-**Proved for every form that's returned:**
-- Each question shows its item's prompt and each of its choices once, with pinned choices in place.
-- Translating any choice that a form offers succeeds, and gives the item and choice that were shown.
-  `locate` leads from those back to the same response.
-
-**Proved of the search:**
+**These things are proved:**
 - A draw that succeeds returns as many forms as you asked for. Once forms have been found, looking for
   different ones can't make it fail.
+- Each question shows its item's prompt and each of its choices once, with pinned choices in place.
+- Translating any choice that a form offers gives the item and choice that were shown, and `locate` leads
+  back to the same response.
 - With no limit on reuse or overlap, a seed and a bound that give one form give any number of them.
-  That holds with retired items too.
-- It goes on from at most `max_backtracks` dead ends, and doesn't give up any sooner. A draw that
-  succeeds stays within that bound even with its search for different forms. The bound doesn't limit
-  its time, or the choices that it discards when it starts again.
-- At a dead end, each item or bundle that was barred counts once against the rule that barred it.
-  Nothing else counts, and no count is lost. `Blocked` ranks every rule that was counted, and names
-  one with the highest count. Finding those items, and the rule that barred each, is only tested.
+- A draw goes on from at most `max_backtracks` dead ends, and doesn't give up any sooner.
+- At a dead end, each item or bundle that was barred counts once against the rule that barred it, and
+  `Blocked` names a rule with the highest count. Finding those items and rules is only tested.
 
-**That `:impossible` means no such forms exist isn't proved.** Only three sums behind it are, and
-gathering their numbers from your bank and acting on their answers are only tested:
-- If it finds that a topic's items and bundles can't add up to its count, no choice of them does.
-- In judging whether a total is within reach, it never underrates the best that a topic's items can do.
-- If it finds that the steps of some values skip a total, no choice of those values meets it.
-
-**Checked on every call,** by a check that's proved to let no breach through. If the search or the
-shuffle ever broke one of these rules, `draw` would panic and return no forms.
-- Each form meets every topic's count exactly, with no other items and none twice.
-- Each form is within every total, for the whole form and for each section.
-- Each bundle is whole, side by side and in order, or absent. Items that must never meet don't.
+**These rules are checked on every call,** by a check that's proved to let no breach through. If the
+search ever broke one, `draw` would panic and return no forms.
+- Each form meets every count exactly, has no other item and none twice, and is within every total.
+- Bundles are whole and in order, and enemies never meet.
 - No item is on more forms than allowed, and no two forms share more items than allowed.
-- Each question is in the section that counts its topic, and each section is in one piece.
-- A pinned section keeps its position among those that ask for anything, and pinned items and their
-  bundles are at the start or end of their section.
-- Between its pinned items, an ordered section is in order of its measure, with each bundle counted as
-  its items' average.
+- Each section is in one piece, and has its own topics' questions. Pinned sections and items are in
+  place, and between its pins an ordered section is in order.
 
-**Only tested:**
-- That the search finds forms when they exist, and says `:impossible` only when they don't. Thousands
-  of small requests, with sections, pins and totals, are compared with a model that tries every
-  combination. Hundreds of larger ones are built around forms that are known to exist, and a few of
-  the tightest are given up on. Roomy ones with a great many enemies all get their forms.
-- The times above. slow/times.stet checks the last five, and has to be run by hand.
-- That ordinary totals are met within the default bound, with the least used items that they allow.
-- That forms differ when they can, and that the reuse stays even. For small requests, the model finds
-  no set of forms with fewer repeats. Larger ones get as many different forms as are known to exist.
-- That blame goes to the right rules. It's compared with a model at each dead end of small requests,
-  and for a count that can't be made up or a total that's out of reach. Only examples test it for any
-  other shortage, or when several totals bar one item. Where just one of a total and a large group is
-  at fault, removing the one that's named gives a form.
-- That items with the same pin keep the bank's order.
-- That the same arguments give the same forms, and that ordering a section changes neither the items
-  on each form nor a failure.
-- That equal values are shuffled in an ordered section, and that its unpinned questions are wholly in
-  order whenever their bundles allow that.
-- That the shuffle is fair, and is unrelated from one form or seed to the next.
-- That mistakes are refused, the words of each failure, and the JSON.
+**These things are only tested:**
+- The search finds forms when they exist, and says `:impossible` only when they don't. Thousands of small
+  requests are compared with a model that tries every combination, and larger ones are built around
+  forms that are known to exist. Three of the sums that rule a request out are proved, but their use
+  isn't.
+- Forms differ when they can, and the bank is used evenly.
+- Blame goes to the right rules.
+- The same arguments give the same forms, and ordering a section doesn't change which items are drawn.
+- The shuffle is fair, even among an ordered section's equal values, and items with the same pin keep
+  the bank's order.
+- Mistakes are refused, failures are worded correctly, and JSON reads back as it was written.
+- The times above hold. slow/times.stet checks the last four, and has to be run by hand.
