@@ -1,7 +1,8 @@
 # variedforms
 This Stet package draws many different versions of a quiz, survey or inspection from one bank of items.
 You give it a blueprint of what each form has to cover, and how alike the forms may be. It returns
-shuffled forms, each with a key that translates responses back to your bank.
+shuffled forms, each with a key that translates responses back to your bank. It reads no files,
+clock or random source.
 
 ## A first draw
 Add the package with `stet add DIR quiz/variedforms`, where DIR is this folder. This program draws two
